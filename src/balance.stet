@@ -1,0 +1,88 @@
+// Works out a feeder's balance in each interval, and decides whether it's a loss.
+must not panic
+
+import ./gaps { MaxGap, Readings, energy_at }
+
+pub type Threshold = Int where it >= 0
+
+pub data Rules { max_gap: MaxGap, loss_threshold_wh: Threshold }
+
+pub type Status =
+  | loss        // Every reading is real, and the balance is above the threshold.
+  | no_loss     // Every reading is real, and the balance isn't above the threshold.
+  | estimated   // The balance rests on an interpolated value, so it's never called a loss.
+  | incomplete  // A meter is in a gap that wasn't filled, so there is no balance.
+
+// A reading has 64 bits and a list has under 2^56 items, so any feeder's sum is in this range. That
+// leaves room in an i128 to add up a day of them.
+pub type Sum = i128 where -(1 << 119) <= it <= 1 << 119
+
+pub data Balance { head_wh: Int, downstream_wh: Sum, balance_wh: Sum }
+
+pub data Interval {
+  status: Status,
+  balance: Balance?,
+  interpolated_meters: Size,
+  missing_meters: Size,
+}
+
+pub fn interval_at(head: Readings, downstream: [Readings], at: Size, rules: Rules) -> Interval {
+  // An interval is a loss exactly when every meter has a real reading there, and by those readings
+  // more than the threshold is unaccounted for.
+  claim (result.status is :loss)
+    == (head.get(at) is some(head_wh)
+      and downstream.all(meter => meter.has(at))
+      and head_wh - downstream.sum(meter => meter.get(at) else 0) > rules.loss_threshold_wh)
+
+  // There's a balance unless a meter is in an unfilled gap, so a silent meter never counts as 0 Wh.
+  claim (result.balance is none)
+    == (energy_at(head, at, rules.max_gap) is :missing
+      or downstream.any(meter => energy_at(meter, at, rules.max_gap) is :missing))
+  claim (result.status is :incomplete) == (result.balance is none)
+
+  // The balance is the head's energy minus the sum of the downstream meters'.
+  claim if result.balance is some(balance) {
+    energy_at(head, at, rules.max_gap).wh() == some(balance.head_wh)
+      and balance.downstream_wh
+        == downstream.sum(meter => energy_at(meter, at, rules.max_gap).wh() else 0)
+      and balance.balance_wh == balance.head_wh - balance.downstream_wh
+  }
+
+  // No loss is ever reported where the customers used all that was sent to them.
+  claim if result.status is :loss { result.balance is some(balance) and balance.balance_wh > 0 }
+
+  head_energy = energy_at(head, at, rules.max_gap)
+  var interpolated_meters = if head_energy is :interpolated(_) { 1 } else { 0 }
+  var missing_meters = if head_energy is :missing { 1 } else { 0 }
+  var downstream_wh: i128 = 0
+  for done, meter in downstream {
+    invariant interpolated_meters >= 0 and missing_meters >= 0
+    invariant (interpolated_meters + missing_meters == 0)
+      == (head.has(at) and downstream[..done].all(each => each.has(at)))
+    invariant if interpolated_meters + missing_meters == 0 {
+      downstream_wh == downstream[..done].sum(each => each.get(at) else 0)
+    }
+
+    match energy_at(meter, at, rules.max_gap) {
+      :real(wh) => downstream_wh += wh
+      :interpolated(wh) => {
+        downstream_wh += wh
+        interpolated_meters += 1
+      }
+      :missing => missing_meters += 1
+    }
+  }
+
+  if missing_meters == 0 and head_energy.wh() is some(head_wh) {
+    balance = Balance { head_wh, downstream_wh, balance_wh: head_wh - downstream_wh }
+    status = status_of(balance, interpolated_meters, rules.loss_threshold_wh)
+    Interval { status, balance, interpolated_meters, missing_meters }
+  } else {
+    Interval { status: :incomplete, balance: none, interpolated_meters, missing_meters }
+  }
+}
+
+fn status_of(balance: Balance, interpolated_meters: Size, threshold_wh: Threshold) -> Status {
+  if interpolated_meters > 0 { return :estimated }
+  if balance.balance_wh > threshold_wh { :loss } else { :no_loss }
+}

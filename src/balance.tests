@@ -1,0 +1,54 @@
+const rules = Rules { max_gap: 1, loss_threshold_wh: 10 }
+
+// A meter that has this reading in interval 1, and `around` on each side of it.
+fn meter(reading: Int?, around: Int? = none) -> Readings {
+  var readings = Map<Int, Int>()
+  for at, each in [around, reading, around] {
+    if each is some(wh) { readings[at] = wh }
+  }
+
+  readings
+}
+
+test "a balance above the threshold is a loss, and one at the threshold isn't" {
+  expect interval_at(meter(111), [meter(60), meter(40)], 1, rules) == Interval {
+    status: :loss,
+    balance: Balance { head_wh: 111, downstream_wh: 100, balance_wh: 11 },
+    interpolated_meters: 0,
+    missing_meters: 0,
+  }
+
+  expect interval_at(meter(110), [meter(60), meter(40)], 1, rules).status == :no_loss
+  expect interval_at(meter(0), [meter(60), meter(40)], 1, rules).status == :no_loss
+}
+
+test "an interpolated value gives a balance but never a loss, at the head or downstream" {
+  estimate = Interval {
+    status: :estimated,
+    balance: Balance { head_wh: 900, downstream_wh: 100, balance_wh: 800 },
+    interpolated_meters: 1,
+    missing_meters: 0,
+  }
+
+  expect interval_at(meter(900), [meter(60), meter(none, around: 40)], 1, rules) == estimate
+  expect interval_at(meter(none, around: 900), [meter(60), meter(40)], 1, rules) == estimate
+}
+
+test "an unfilled gap leaves no balance" {
+  expect interval_at(meter(900), [meter(none), meter(none, around: 40)], 1, rules)
+    == Interval { status: :incomplete, balance: none, interpolated_meters: 1, missing_meters: 1 }
+  expect interval_at(meter(none), [meter(60)], 1, rules)
+    == Interval { status: :incomplete, balance: none, interpolated_meters: 0, missing_meters: 1 }
+}
+
+test "energy that a customer exports counts against what the others use" {
+  expect interval_at(meter(-20), [meter(30), meter(-70)], 1, rules).balance
+    == Balance { head_wh: -20, downstream_wh: -40, balance_wh: 20 }
+}
+
+test "sums beyond 64 bits are exact" {
+  lowest = meter(Int.min_value())
+  interval = interval_at(meter(Int.max_value()), [lowest, lowest], 1, rules)
+  expect interval.status == :loss
+  expect interval.balance is some(balance) and "{balance.balance_wh}" == "27670116110564327423"
+}
