@@ -1,0 +1,33 @@
+// Divides a local day into numbered intervals of 15 minutes.
+import time
+import zone
+
+const interval_length = 15m
+
+// A day has 96 intervals, or 92 or 100 when the clocks change by an hour. A zone that crosses the
+// date line may have a date twice.
+pub type IntervalCount = Int where 1 <= it <= 2 * 96
+
+pub type Day { pub readonly date: time.Date, pub readonly size: IntervalCount, start: Moment }
+
+// Returns none for a date that the zone skipped, or that isn't a whole number of intervals long.
+pub fn Day.of(date: time.Date, local: zone.Zone) -> Day? {
+  start = local.start_of_day(date)
+  length = local.start_of_day(try date.plus_days(1)) - start
+  if length.ms() % interval_length.ms() != 0 { return none }
+  Day { date, size: try IntervalCount.of(length.ms() / interval_length.ms()), start }
+}
+
+// Intervals count from 0 at midnight, and go on into the days before and after.
+pub fn Day.start_of(self, interval: Int) -> Moment { @start + interval_length * interval }
+
+pub fn Day.interval_containing(self, moment: Moment) -> Int {
+  (moment - @start).micros().floor_div(interval_length.micros())
+}
+
+// The day's intervals and `margin` more on each side, from `first` up to but not including `end`.
+// With a margin of the longest gap that is filled, a short gap at midnight has both its neighbors.
+pub data Window { day: Day, margin: u8 }
+
+pub fn Window.first(self) -> Int { -Int(@margin) }
+pub fn Window.end(self) -> Int { @day.size + @margin }
