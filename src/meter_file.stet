@@ -1,0 +1,99 @@
+// Reads a gateway's file, which is CSV with the columns meter, start and wh.
+import csv
+import time
+import ./day { Window }
+import ./gaps { Readings }
+
+pub type MeterFile {
+  pub readonly meters: Map<Text, Readings> = Map(),
+  pub readonly rejected_rows: Int = 0,
+  pub readonly first_rejection: Rejection? = none,
+  // The intervals that a meter has a bad row for. None of its rows there can be trusted.
+  doubted: Set<(Text, Int)> = Set(),
+}
+
+pub data Rejection { line: Int, problem: RowProblem }
+
+pub table RowProblem | message: Str {
+  not_csv            | "it isn't a CSV row with a cell for each column"
+  bad_start          | "start isn't an RFC 3339 time"
+  off_interval       | "start isn't the start of a 15-minute interval"
+  bad_energy         | "wh isn't a whole number that fits in 64 bits"
+  conflict           | "another row has a different reading for that meter and interval"
+  cut_off            | "the file may have been cut off in this row"
+}
+
+pub data NoHeader {}
+
+// A bad row is counted and left out, so that one faulty meter doesn't cost a whole substation's
+// readings. `may_be_cut_off` says that nothing shows whether all of `contents` arrived.
+pub fn read(contents: [u8], window: Window, may_be_cut_off: Bool) -> MeterFile fails NoHeader {
+  var file = MeterFile {}, rows = csv.named_line_reader(','), line_number = 0
+  (whole_lines, partial_line) = split_off_partial_line(contents, may_be_cut_off)
+  for line in whole_lines.split('\n') {
+    line_number += 1
+    var outcome = rows.add_line(line.strip_suffix("\r") else line)
+
+    // No cell has a line break, so a stray quote mustn't swallow the lines after it.
+    if rows.is_mid_row() { outcome = rows.end() }
+    match outcome {
+      :need_input => {}
+      :invalid(_) => file.reject(line_number, :not_csv)
+      :row => file.add(row_of(rows), window) catch RowProblem(problem) {
+        file.reject(line_number, problem)
+      }
+    }
+  }
+
+  if not ["meter", "start", "wh"].all(column => rows.names.has(column)) { fail NoHeader {} }
+  if not partial_line.is_empty() { file.reject(line_number, :cut_off) }
+  file
+}
+
+// A reading of 1200 that's cut to 12 would look like a real one, and show as a loss.
+fn split_off_partial_line(contents: [u8], may_be_cut_off: Bool) -> ([u8], [u8]) {
+  end = if may_be_cut_off {
+    contents.find_last('\n').map(at => at + 1) else 0
+  } else {
+    contents.size
+  }
+
+  (contents[..end], contents[end..])
+}
+
+data Row { meter: Str, start: Str, wh: Str }
+
+fn row_of(rows: csv.LineReader) -> Row {
+  Row {
+    meter: (rows.get("meter") else fail NoHeader {}).trim(),
+    start: (rows.get("start") else fail NoHeader {}).trim(),
+    wh: (rows.get("wh") else fail NoHeader {}).trim(),
+  }
+}
+
+fn MeterFile.add(edit self, row: Row, window: Window) {
+  start = time.parse(row.start) else fail RowProblem.bad_start
+  at = window.day.interval_containing(start)
+  if at < window.first() or at >= window.end() or row.wh.is_empty() { return }
+
+  edit readings = @meters.get_or_insert(row.meter, Map())
+  wh = energy_of(row, start == window.day.start_of(at), readings.get(at)) catch problem {
+    _ = readings.swap_remove(at)
+    @doubted.add((row.meter, at))
+    fail problem
+  }
+
+  if not @doubted.has((row.meter, at)) { readings[at] = wh }
+}
+
+fn energy_of(row: Row, is_on_interval: Bool, earlier_wh: Int?) -> Int {
+  if not is_on_interval { fail RowProblem.off_interval }
+  wh = row.wh.to_int() else fail RowProblem.bad_energy
+  if earlier_wh is some(earlier) and earlier != wh { fail RowProblem.conflict }
+  wh
+}
+
+fn MeterFile.reject(edit self, line: Int, problem: RowProblem) {
+  @rejected_rows += 1
+  if @first_rejection is none { @first_rejection = Rejection { line, problem } }
+}

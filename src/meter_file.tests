@@ -1,0 +1,93 @@
+import ./helpers { sample_day }
+
+fn read_text(text: [u8], may_be_cut_off: Bool = false) -> MeterFile {
+  read(text, Window { day: sample_day(), margin: 2 }, may_be_cut_off)
+}
+
+fn read_rows(rows: [Str]) -> MeterFile { read_text("meter,start,wh\n{rows.join("\n")}") }
+
+// Returns a meter's intervals and readings, in order.
+fn MeterFile.of(self, meter: Str) -> List<(Int, Int)> {
+  readings = @meters.get(meter) else return []
+  readings.map((at, wh) => (at, wh)).sorted()
+}
+
+test "rows may come in any order, and with any offset" {
+  file = read_rows([
+    "a,2027-01-06T00:30:00Z,-7",
+    "b,2027-01-06T00:00:00Z,0",
+    "a, 2027-01-06T01:15:00+01:00 , 5",
+  ])
+  expect file.of("a") == [(1, 5), (2, -7)] and file.of("b") == [(0, 0)]
+  expect file.rejected_rows == 0
+}
+
+test "columns are found by name, in a file from a spreadsheet" {
+  file = read_text("\u{feff}wh,volts,start,meter\r\n5,230,2027-01-06T00:00:00Z,\"a,1\"\r\n\r\n")
+  expect file.of("a,1") == [(0, 5)] and file.rejected_rows == 0
+}
+
+test "rows outside the window are ignored, and a blank is no reading" {
+  file = read_rows([
+    "a,2027-01-05T23:15:00Z,1",
+    "a,2027-01-05T23:30:00Z,2",
+    "a,2027-01-06T12:00:00Z,",
+    "a,2027-01-07T00:15:00Z,3",
+    "a,2027-01-07T00:30:00Z,4",
+    "a,9999-12-31T23:45:00Z,5",
+  ])
+  expect file.of("a") == [(-2, 2), (97, 3)] and file.rejected_rows == 0
+}
+
+table BadRow | text: Str                                    | problem: RowProblem {
+  short      | "a,2027-01-06T00:15:00Z"                     | :not_csv
+  open_quote | "a,\"2027-01-06T00:15:00Z,5"                 | :not_csv
+  no_offset  | "a,2027-01-06T00:15:00,5"                    | :bad_start
+  early      | "a,2027-01-06T00:20:00Z,5"                   | :off_interval
+  fraction   | "a,2027-01-06T00:15:00Z,1.5"                 | :bad_energy
+  huge       | "a,2027-01-06T00:15:00Z,9223372036854775808" | :bad_energy
+}
+
+test "a bad row is counted, and the rows around it are kept" {
+  bad = each(BadRow.all)
+  file = read_rows(["a,2027-01-06T00:00:00Z,1", bad.text, "a,2027-01-06T00:30:00Z,3"])
+  expect file.of("a") == [(0, 1), (2, 3)]
+  expect file.rejected_rows == 1
+  expect file.first_rejection == Rejection { line: 3, problem: bad.problem }
+}
+
+test "a repeated row counts once, and rows that disagree leave no reading" {
+  five = "a,2027-01-06T00:00:00Z,5"
+  expect read_rows([five, five]).of("a") == [(0, 5)]
+
+  file = read_rows([five, "a,2027-01-06T00:00:00Z,6", five])
+  expect file.of("a") == [] and file.first_rejection == Rejection { line: 3, problem: :conflict }
+}
+
+test "a meter that reports every five minutes doesn't pass a third of its energy as the whole" {
+  rows: [Str] = ["a,2027-01-06T00:00:00Z,5", "a,2027-01-06T00:05:00Z,5", "a,2027-01-06T00:10:00Z,5"]
+  expect read_rows(rows).of("a") == [] and read_rows(rows.reversed()).of("a") == []
+}
+
+test "wherever a file is cut off, no reading is changed" {
+  text = "meter,start,wh\na,2027-01-06T00:00:00Z,1200\na,2027-01-06T00:15:00Z,1200\n"
+  file = read_text(text.bytes[..each(15..=text.size)], may_be_cut_off: true)
+  expect file.of("a").all(((_, wh)) => wh == 1200)
+}
+
+test "a last row with no line ending is rejected only if the file may be cut off" {
+  text = "meter,start,wh\na,2027-01-06T00:00:00Z,12"
+  expect read_text(text).of("a") == [(0, 12)]
+  expect read_text(text, may_be_cut_off: true).first_rejection
+    == Rejection { line: 2, problem: :cut_off }
+}
+
+test "a file without the header is refused" {
+  text = each("", "<html>\n<body>", "meter,start\n", "meter,start,wh,wh\na,b,1,2\n")
+  expect read_text(text) fails NoHeader {}
+}
+
+test "a damaged row costs no other meter its readings" (junk: List<u8>) {
+  text = concat(["meter,start,wh\n", junk, "\nintact,2027-01-06T00:00:00Z,5\n"])
+  expect read_text(text).of("intact") == [(0, 5)]
+}
