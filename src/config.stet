@@ -1,0 +1,120 @@
+// Reads the analyst's config, and checks that its parts agree.
+import json { Json }
+import settings
+import system
+import time
+import tzdata
+import web
+import zone
+import ./balance { Rules, Threshold }
+import ./gaps { MaxGap }
+
+pub type Config {
+  pub readonly reporting_server: web.Site,
+  pub readonly time_zone: zone.Zone,
+  pub readonly rules: Rules,
+  pub readonly patience: Patience,
+  pub readonly gateways: List<Gateway>,
+  pub readonly feeders: List<Feeder>,
+}
+
+// How often a server is tried, and how long it has to answer each time.
+pub data Patience { attempts: Attempts, timeout: Wait }
+
+pub data Gateway { name: Name, site: web.Site, time_between_requests: Wait }
+pub data Feeder is Json { name: Name, head: Meter, downstream: Meters }
+
+// An id is only unique within its gateway.
+pub data Meter is Json { gateway: Name, id: Name }
+
+pub fn Feeder.meters(self) -> List<Meter> { [@head] + @downstream }
+
+pub type Name = Text
+  where not it.is_empty() and it == it.trim(), "can't be blank, or have spaces around it"
+
+pub type Meters = List<Meter> where not it.is_empty(), "needs at least one meter"
+pub type Attempts = u8 where it >= 1
+pub type Wait = time.Seconds where 0s < it <= 24h, "must be above 0, and at most a day"
+
+data ConfigFile is Json {
+  report_url: system.Setting,
+  time_zone: Text = "UTC",
+  max_gap_intervals: MaxGap,
+  loss_threshold_wh: Threshold = 0,
+  attempts: Attempts = 4,
+  timeout_seconds: Wait = 30s,
+  gateways: List<GatewayEntry>,
+  feeders: List<Feeder>,
+}
+
+data GatewayEntry is Json { name: Name, url: system.Setting, seconds_between_requests: Wait = 1s }
+
+pub data Mistake { message: LogLine }
+
+Mistake is Shown {
+  fn text(self) -> LogLine { @message }
+}
+
+// Call this inside `settings.load`, which lets the file name the servers to connect to.
+pub fn read(path: Path) -> Config fails Mistake {
+  file = settings.read_json<ConfigFile>(path) catch e { fail Mistake { message: "{e}" } }
+  gateways = file.gateways.map(entry => Gateway {
+    name: entry.name,
+    site: site_at(entry.url) else fail Mistake { message: "gateway {entry.name} has a bad url" },
+    time_between_requests: entry.seconds_between_requests,
+  })
+
+  check_gateways(gateways)
+  check_feeders(file.feeders, Set.of(gateways.map(gateway => gateway.name)))
+  Config {
+    reporting_server: site_at(file.report_url)
+      else fail Mistake { message: "report_url is a bad url" },
+    time_zone: tzdata.load(file.time_zone)
+      else fail Mistake { message: "there's no time zone called {file.time_zone}" },
+    rules: Rules { max_gap: file.max_gap_intervals, loss_threshold_wh: file.loss_threshold_wh },
+    patience: Patience { attempts: file.attempts, timeout: file.timeout_seconds },
+    gateways,
+    feeders: file.feeders,
+  }
+}
+
+fn site_at(url: system.Setting) -> web.Site? {
+  web.site(try settings.parse_url(url)) catch _ { none }
+}
+
+fn check_gateways(gateways: [Gateway]) {
+  if first_repeat(gateways.map(gateway => gateway.name)) is some(name) {
+    fail Mistake { message: "two gateways are called {name}" }
+  }
+
+  // One gateway under two names would be polled twice at once.
+  if first_repeat(gateways.filter_map(gateway => gateway.site.address_of("/"))) is some(url) {
+    fail Mistake { message: "two gateways are at {url}" }
+  }
+}
+
+fn check_feeders(feeders: [Feeder], gateway_names: Set<Name>) {
+  if first_repeat(feeders.map(feeder => feeder.name)) is some(name) {
+    fail Mistake { message: "two feeders are called {name}" }
+  }
+
+  for feeder in feeders {
+    meters = feeder.meters()
+    if first_repeat(meters) is some(meter) {
+      fail Mistake { message: "feeder {feeder.name} has meter {meter.id} twice" }
+    }
+
+    if meters.first_where(meter => not gateway_names.has(meter.gateway)) is some(meter) {
+      fail Mistake { message: "feeder {feeder.name} uses {meter.gateway}, which isn't a gateway" }
+    }
+  }
+}
+
+fn first_repeat<T: Key + Copy + Owned>(items: [T]) -> T? {
+  var seen = Set<T>()
+  for item in items {
+    if not seen.add(item) { return item }
+  }
+
+  none
+}
