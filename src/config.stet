@@ -21,6 +21,18 @@ pub type Config {
 // How often a server is tried, and how long it has to answer each time.
 pub data Patience { attempts: Attempts, timeout: Wait }
 
+pub const longest_backoff = 1m
+
+pub fn Patience.retry(self) -> web.Retry {
+  web.Retry {
+    max_attempts: @attempts,
+    statuses: [408, 429, 500, 502, 503, 504],
+    first_delay: 2s,
+    max_delay: longest_backoff,
+    budget: false,  // A budget would give a server fewer attempts than the config asks for.
+  }
+}
+
 pub data Gateway { name: Name, site: web.Site, time_between_requests: Wait }
 pub data Feeder is Json { name: Name, head: Meter, downstream: Meters }
 

@@ -5,7 +5,8 @@ import settings
 import time
 import zone
 import ./config { Config }
-import ./day { Day }
+import ./day { Day, Window }
+import ./gateways
 
 // Balances a day of meter readings for each feeder, and uploads a report of the losses.
 data Options {
@@ -27,7 +28,9 @@ fn chosen_day(date: time.Date?, local: zone.Zone, now: Moment) -> Day? {
 }
 
 fn run(setup: Config, day: Day) -> u8 {
-  Console.print("{day.date}: {setup.feeders.size.with_noun("feeder", "feeders")}")
+  window = Window { day, margin: u8(setup.rules.max_gap) }
+  downloads = gateways.fetch_all(setup.gateways, window, setup.patience)
+  Console.print("{day.date}: fetched {downloads.count(download => download is :file(_, _))}")
   Exit.all_read.code
 }
 

@@ -1,0 +1,49 @@
+// Fetches each gateway's file, no faster than the gateway tolerates.
+import rate_limit
+import tasks
+import web
+import ./config { Gateway, Patience }
+import ./day { Window }
+
+const max_gateways_at_once = 64
+
+// This has room for some 60,000 meters, and keeps a faulty gateway from filling the memory.
+const max_file_bytes = 256 << 20
+
+pub type Download = file(contents: List<u8>, may_be_cut_off: Bool) | unreachable(reason: Text)
+
+// Returns a download for each gateway, in the same order.
+pub fn fetch_all(gateways: [Gateway], window: Window, patience: Patience) -> List<Download> {
+  claim result.size == gateways.size
+  claim every gateway in gateways { fetch(gateway: gateway) returned _ }
+
+  tasks.map(gateways, max_tasks: max_gateways_at_once, gateway => fetch(gateway, window, patience))
+}
+
+pub fn fetch(gateway: Gateway, window: Window, patience: Patience) -> Download {
+  from = window.day.start_of(window.first())
+  to = window.day.start_of(window.end())
+
+  // On a kept connection, the client may repeat a request at once, without waiting for its turn.
+  call = web.Request { headers: [("connection", "close")], max_body: max_file_bytes }
+  match take client_for(gateway, patience).send("/intervals.csv?from={from}&to={to}", call) {
+    :response(response) => if response.status == 200 {
+      :file(response.body, response.maybe_truncated)
+    } else {
+      :unreachable("it answered with status {response.status}")
+    }
+    failed => :unreachable(failed.describe())
+  }
+}
+
+fn client_for(gateway: Gateway, patience: Patience) -> web.Client {
+  // This leaves time for every attempt and its turn. Without a limit, one gateway's Retry-After
+  // could hold up the report for a day.
+  time_per_attempt = patience.timeout + config.longest_backoff + gateway.time_between_requests * 2
+  web.Client {
+    site: gateway.site,
+    timeout: patience.timeout,
+    retry: web.Retry { ..patience.retry(), time_limit: time_per_attempt * patience.attempts },
+    max_rate: rate_limit.WindowLimit { n: 1, per: gateway.time_between_requests },
+  }
+}
