@@ -1,6 +1,7 @@
-// Works out a feeder's balance in each interval, and decides whether it's a loss.
+// Works out a feeder's balance in each interval, decides whether it's a loss, and adds up the day.
 must not panic
 
+import ./day
 import ./gaps { MaxGap, Readings, energy_at }
 
 pub type Threshold = Int where it >= 0
@@ -15,7 +16,9 @@ pub type Status =
 
 // A reading has 64 bits and a list has under 2^56 items, so any feeder's sum is in this range. That
 // leaves room in an i128 to add up a day of them.
-pub type Sum = i128 where -(1 << 119) <= it <= 1 << 119
+pub type Sum = i128 where -max_sum <= it <= max_sum
+
+const max_sum: i128 = 1 << 119
 
 pub data Balance { head_wh: Int, downstream_wh: Sum, balance_wh: Sum }
 
@@ -85,4 +88,43 @@ pub fn interval_at(head: Readings, downstream: [Readings], at: Size, rules: Rule
 fn status_of(balance: Balance, interpolated_meters: Size, threshold_wh: Threshold) -> Status {
   if interpolated_meters > 0 { return :estimated }
   if balance.balance_wh > threshold_wh { :loss } else { :no_loss }
+}
+
+// A day's sums. They cover only the intervals in which every reading is real.
+pub data Totals {
+  head_wh: i128 = 0,
+  downstream_wh: i128 = 0,
+  balance_wh: i128 = 0,
+  loss_wh: i128 = 0,
+}
+
+pub fn totals_of(intervals: [Interval]) -> Totals {
+  proved require intervals.size <= day.max_intervals
+  claim result.head_wh == intervals.sum(each => each.measured()?.head_wh else 0)
+  claim result.downstream_wh == intervals.sum(each => each.measured()?.downstream_wh else 0)
+  claim result.balance_wh == intervals.sum(each => each.measured()?.balance_wh else 0)
+  claim result.loss_wh
+    == intervals.sum(each => if each.status is :loss { each.balance?.balance_wh else 0 } else { 0 })
+
+  var totals = Totals {}
+  for done, interval in intervals {
+    invariant -done * max_sum <= totals.downstream_wh <= done * max_sum
+    invariant -done * max_sum <= totals.balance_wh <= done * max_sum
+    invariant -done * max_sum <= totals.loss_wh <= done * max_sum
+
+    balance = interval.measured() else continue
+    totals.head_wh += balance.head_wh
+    totals.downstream_wh += balance.downstream_wh
+    totals.balance_wh += balance.balance_wh
+    if interval.status is :loss { totals.loss_wh += balance.balance_wh }
+  }
+
+  totals
+}
+
+fn Interval.measured(self) -> Balance? {
+  match @status {
+    :loss | :no_loss => @balance
+    :estimated | :incomplete => none
+  }
 }

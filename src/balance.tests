@@ -52,3 +52,14 @@ test "sums beyond 64 bits are exact" {
   expect interval.status == :loss
   expect interval.balance is some(balance) and "{balance.balance_wh}" == "27670116110564327423"
 }
+
+test "a day's totals leave out the estimates, and a surplus doesn't cancel a loss" {
+  intervals = [
+    interval_at(meter(150), [meter(100)], 1, rules),
+    interval_at(meter(70), [meter(100)], 1, rules),
+    interval_at(meter(900), [meter(none, around: 100)], 1, rules),
+    interval_at(meter(900), [meter(none)], 1, rules),
+  ]
+  expect totals_of(intervals)
+    == Totals { head_wh: 220, downstream_wh: 200, balance_wh: 20, loss_wh: 50 }
+}

@@ -6,7 +6,9 @@ const interval_length = 15m
 
 // A day has 96 intervals, or 92 or 100 when the clocks change by an hour. A zone that crosses the
 // date line may have a date twice.
-pub type IntervalCount = Int where 1 <= it <= 2 * 96
+pub const max_intervals = 2 * 96
+
+pub type IntervalCount = Int where 1 <= it <= max_intervals
 
 pub type Day { pub readonly date: time.Date, pub readonly size: IntervalCount, start: Moment }
 

@@ -101,3 +101,23 @@ fn interpolate(first: Int, last: Int, step: Size, steps: Size) -> Int {
   weighted = i128(first) * (steps - step) + i128(last) * step
   Int((2 * weighted + steps).floor_div(2 * steps))
 }
+
+// A run of intervals with no real reading, from `first` up to but not including `end`.
+pub data Gap { first: Size, end: Size, is_filled: Bool }
+
+// Returns the gaps in the intervals from 0 up to `size`. One that goes beyond them is cut to fit.
+pub fn find_all(readings: Readings, size: Size, max_gap: MaxGap) -> List<Gap> {
+  var found = List<Gap>(), at: Size = 0
+  while at < size {
+    first = at
+    while at < size and not readings.has(at) { at += 1 }
+    if at == first {
+      at += 1
+    } else {
+      is_filled = energy_at(readings, first, max_gap) is :interpolated(_)
+      found.push(Gap { first, end: at, is_filled })
+    }
+  }
+
+  found
+}

@@ -38,3 +38,33 @@ test "the largest readings don't overflow" {
   expect filled([Int.max_value(), none, Int.max_value()], 1)[1] == :interpolated(Int.max_value())
   expect filled([Int.min_value(), none, Int.max_value()], 1)[1] == :interpolated(0)
 }
+
+test "each gap is listed once, and cut to the day" {
+  readings = Map.of_pairs([(-2, 0), (1, 0), (2, 0), (6, 0), (8, 0)])
+  expect find_all(readings, 10, 2) == [
+    Gap { first: 0, end: 1, is_filled: true },
+    Gap { first: 3, end: 6, is_filled: false },
+    Gap { first: 7, end: 8, is_filled: true },
+    Gap { first: 9, end: 10, is_filled: false },
+  ]
+}
+
+test "the listed gaps are just the intervals that are filled or missing" {
+  max_gap = each(0, 1, 2, 3)
+  for present in 0..256 {
+    var readings = Map<Int, Int>()
+    for bit in 0..8 {
+      if ((present >> bit) & 1) == 1 { readings[bit - 1] = 5 }
+    }
+
+    found = find_all(readings, 6, max_gap)
+    for at in 0..6 {
+      marks = found.filter(gap => gap.first <= at < gap.end).map(gap => gap.is_filled)
+      match energy_at(readings, at, max_gap) {
+        :real(_) => expect marks == []
+        :interpolated(_) => expect marks == [true]
+        :missing => expect marks == [false]
+      }
+    }
+  }
+}
