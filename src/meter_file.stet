@@ -12,6 +12,8 @@ pub type MeterFile {
   doubted: Set<(Text, Int)> = Set(),
 }
 
+pub fn MeterFile.empty() -> MeterFile { MeterFile {} }
+
 pub data Rejection { line: Int, problem: RowProblem }
 
 pub table RowProblem | message: Str {
@@ -28,7 +30,7 @@ pub data NoHeader {}
 // A bad row is counted and left out, so that one faulty meter doesn't cost a whole substation's
 // readings. `may_be_cut_off` says that nothing shows whether all of `contents` arrived.
 pub fn read(contents: [u8], window: Window, may_be_cut_off: Bool) -> MeterFile fails NoHeader {
-  var file = MeterFile {}, rows = csv.named_line_reader(','), line_number = 0
+  var file = MeterFile.empty(), rows = csv.named_line_reader(','), line_number = 0
   (whole_lines, partial_line) = split_off_partial_line(contents, may_be_cut_off)
   for line in whole_lines.split('\n') {
     line_number += 1

@@ -1,0 +1,66 @@
+// Holds a night's readings, and what became of each gateway.
+import json { Json }
+import ./config { Gateway, Meter }
+import ./day { Window }
+import ./gaps { Readings }
+import ./gateways { Download }
+import ./meter_file { MeterFile }
+
+pub type Collection { pub readonly gateways: List<GatewayReport>, files: Map<Text, MeterFile> }
+
+pub data GatewayReport is Json {
+  name: Text,
+  status: GatewayStatus,
+  rejected_rows: Int = 0,
+  problem: Text? = none,
+}
+
+pub type GatewayStatus = fetched | unreachable | unreadable
+
+// `downloads` has the outcome for each of `asked`, in the same order.
+pub fn Collection.of(asked: [Gateway], downloads: [Download], window: Window) -> Collection {
+  proved require downloads.size == asked.size
+
+  // Every gateway is named, and is marked unreachable exactly when its file didn't come.
+  claim result.gateways.size == asked.size
+  claim every at, report in result.gateways {
+    report.name == asked[at].name
+      and (report.status is :unreachable) == (downloads[at] is :unreachable(_))
+  }
+
+  var reports = List<GatewayReport>(), files = Map<Text, MeterFile>()
+  for at, gateway in asked {
+    (report, file) = open(gateway.name, downloads[at], window)
+    reports.push(report)
+    files[gateway.name] = file
+  }
+
+  Collection { gateways: reports, files }
+}
+
+fn open(name: Str, download: Download, window: Window) -> (GatewayReport, MeterFile) {
+  claim result.0.name == name
+  claim (result.0.status is :unreachable) == (download is :unreachable(_))
+
+  match download {
+    :unreachable(reason) => without_file(name, :unreachable, reason)
+    :file(contents, may_be_cut_off) => {
+      file = meter_file.read(contents, window, may_be_cut_off) catch meter_file.NoHeader {} {
+        return without_file(name, :unreadable, "its file lacks the columns meter, start and wh")
+      }
+
+      problem = file.first_rejection.map(first => "line {first.line}: {first.problem.message}")
+      (GatewayReport { name, status: :fetched, rejected_rows: file.rejected_rows, problem }, file)
+    }
+  }
+}
+
+fn without_file(name: Str, status: GatewayStatus, problem: Str) -> (GatewayReport, MeterFile) {
+  (GatewayReport { name, status, problem }, MeterFile.empty())
+}
+
+// A meter has no readings if its gateway sent no file, or a file that doesn't mention it.
+pub fn Collection.readings_of(self, meter: Meter) -> Readings {
+  file = @files.get(meter.gateway) else panic("the config's meters are all at its gateways")
+  file.meters.get(meter.id) else Map()
+}
