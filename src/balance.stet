@@ -1,6 +1,7 @@
 // Works out a feeder's balance in each interval, decides whether it's a loss, and adds up the day.
 must not panic
 
+import json { Json }
 import ./day
 import ./gaps { MaxGap, Readings, energy_at }
 
@@ -91,7 +92,7 @@ fn status_of(balance: Balance, interpolated_meters: Size, threshold_wh: Threshol
 }
 
 // A day's sums. They cover only the intervals in which every reading is real.
-pub data Totals {
+pub data Totals is Json {
   head_wh: i128 = 0,
   downstream_wh: i128 = 0,
   balance_wh: i128 = 0,

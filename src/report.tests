@@ -1,0 +1,101 @@
+import ./day { Window }
+import ./helpers { download_of, gateway_named, sample_day }
+
+// `series` has the head's readings and then each downstream meter's, from the interval `first` on.
+fn documents_for(series: [List<Int?>], first: Int, rules: Rules) -> Documents {
+  day = sample_day()
+  var rows = List<Text>()
+  for number, readings in series {
+    for at, reading in readings {
+      if reading is some(wh) { rows.push("M{number},{day.start_of(first + at)},{wh}") }
+    }
+  }
+
+  window = Window { day, margin: u8(rules.max_gap) }
+  collected = Collection.of([gateway_named("north")], [download_of([rows.join("\n")])], window)
+  meters = List.filled_by(series.size, number => Meter { gateway: "north", id: "M{number}" })
+  feeder = Feeder { name: "elm", head: meters[0], downstream: copy meters[1..] }
+  write([feeder], collected, day, rules)
+}
+
+test "the report and the CSV of a day with each kind of interval" {
+  head: List<Int?> = [100, 130, 500, 100] + List.filled(92, some(0))
+  meter: List<Int?> = [100, 100, none, 90]
+  documents = documents_for([head, meter], 0, Rules { max_gap: 1, loss_threshold_wh: 10 })
+  lines = documents.intervals_csv.lines()
+  expect lines.size == 97
+  expect lines[..6] == [
+    "feeder,start,status,head_wh,downstream_wh,balance_wh,interpolated_meters,missing_meters",
+    "elm,2027-01-06T00:00:00.000Z,no_loss,100,100,0,0,0",
+    "elm,2027-01-06T00:15:00.000Z,loss,130,100,30,0,0",
+    "elm,2027-01-06T00:30:00.000Z,estimated,500,95,405,1,0",
+    "elm,2027-01-06T00:45:00.000Z,no_loss,100,90,10,0,0",
+    "elm,2027-01-06T01:00:00.000Z,incomplete,,,,0,1",
+  ]
+
+  expected = `
+    {"date":"2027-01-06","from":"2027-01-06T00:00:00.000Z","to":"2027-01-07T00:00:00.000Z",
+    "max_gap_intervals":1,"loss_threshold_wh":10,
+    "gateways":[{"name":"north","status":"fetched","rejected_rows":0}],
+    "feeders":[{"name":"elm","intervals":{"loss":1,"no_loss":2,"estimated":1,"incomplete":92},
+    "totals":{"head_wh":"330","downstream_wh":"290","balance_wh":"40","loss_wh":"30"},
+    "losses":[{"start":"2027-01-06T00:15:00.000Z","balance_wh":"30"}],
+    "gaps":[{"meter":{"gateway":"north","id":"M1"},
+    "from":"2027-01-06T00:30:00.000Z","to":"2027-01-06T00:45:00.000Z","is_filled":true},
+    {"meter":{"gateway":"north","id":"M1"},
+    "from":"2027-01-06T01:00:00.000Z","to":"2027-01-07T00:00:00.000Z","is_filled":false}]}]}
+    `
+  expect json.encode(documents.report) == expected.replace("\n", "")
+}
+
+// ## A model, written from SPEC.md, that sees all of each series
+
+type Small = Int where 0 <= it <= 4
+
+// Returns a meter's energy at `at`, or none in a gap that stays.
+fn model_energy(readings: [Int?], at: Int, max_gap: Int) -> Int? {
+  if at < 0 or at >= readings.size { return none }
+  if readings[at] is some(wh) { return wh }
+  left = try readings[..at].find_last_where(each => each is not none)
+  right = at + try readings[at..].find_where(each => each is not none)
+  if right - left - 1 > max_gap { return none }
+  (first, last) = (try readings[left], try readings[right])
+  (F64(first) + F64((last - first) * (at - left)) / F64(right - left) + 0.5).floor().to_int()
+}
+
+fn model_cells(series: [List<Int?>], at: Int, rules: Rules) -> Text {
+  energies = series.filter_map(readings => model_energy(readings, at, rules.max_gap))
+  real = series.count(readings => readings.get(at) is some(some(_)))
+  counts = "{energies.size - real},{series.size - energies.size}"
+  if energies.size < series.size { return "incomplete,,,,{counts}" }
+
+  used = energies[1..].sum()
+  status = if real < series.size {
+    "estimated"
+  } else if energies[0] - used > rules.loss_threshold_wh {
+    "loss"
+  } else {
+    "no_loss"
+  }
+
+  "{status},{energies[0]},{used},{energies[0] - used},{counts}"
+}
+
+test "from file to CSV, it matches the model across each midnight" (
+  drawn: [[i8?; 12]; 3],
+  max_gap: Small,
+  threshold: Small,
+  is_evening: Bool,
+) {
+  series = drawn.map(readings => readings.map(reading => reading.map(wh => Int(wh))))
+  first = if is_evening { 90 } else { -6 }
+  rules = Rules { max_gap, loss_threshold_wh: threshold }
+  documents = documents_for(series, first, rules)
+
+  expected = List.filled_by(96, at => model_cells(series, at - first, rules))
+  rows = documents.intervals_csv.lines()[1..]
+  expect rows.map(row => row.split(',').list()[2..].join(",")) == expected
+  expect documents.report.feeders[0].losses.map(
+    loss => sample_day().interval_containing(loss.start)
+  ) == List.filled_by(96, at => at).filter(at => expected[at].starts_with("loss"))
+}
