@@ -1,12 +1,15 @@
-// feeder-balance CONFIG [--date DATE]
+// feeder-balance CONFIG [--date YYYY-MM-DD]
 import cli
 import io
 import settings
 import time
 import zone
+import ./collection { Collection }
 import ./config { Config }
 import ./day { Day, Window }
 import ./gateways
+import ./report { Report }
+import ./reporting_server
 
 // Balances a day of meter readings for each feeder, and uploads a report of the losses.
 data Options {
@@ -16,22 +19,63 @@ data Options {
 
 Options is cli.Cli { config as "CONFIG", date as "--date YYYY-MM-DD" }
 
-table Exit  | code: u8 {
-  all_read  | 0
-  bad_setup | 2
+table Exit                   | code: u8 {
+  uploaded                   | 0
+  uploaded_without_a_gateway | 1
+  bad_setup                  | 2
+  not_uploaded               | 3
+  perhaps_uploaded           | 4
 }
 
 fn Exit.with_message(self, message: LogLine) -> u8 { io.report(@code, "feeder-balance: {message}") }
 
-fn chosen_day(date: time.Date?, local: zone.Zone, now: Moment) -> Day? {
-  Day.of(date else try local.to_local(now).date.plus_days(-1), local)
-}
+// Nothing reaches the network but the fetches and the upload, and only `reconcile` uploads.
+claim never uses network except [gateways.fetch, reporting_server.upload]
+claim never uses reporting_server.upload except [reconcile]
 
-fn run(setup: Config, day: Day) -> u8 {
+fn reconcile(setup: Config, day: Day) -> Report {
+  // The report is uploaded only after every gateway's file has been fetched or marked unreachable.
+  claim before reporting_server.upload(_, _, _) {
+    every gateway in setup.gateways { gateways.fetch(gateway: gateway) returned _ }
+  }
+
+  // The uploaded report names every gateway.
+  claim before reporting_server.upload(_, _, documents) {
+    documents.report.gateways.size == setup.gateways.size
+      and every at, gateway in setup.gateways { documents.report.gateways[at].name == gateway.name }
+  }
+
   window = Window { day, margin: u8(setup.rules.max_gap) }
   downloads = gateways.fetch_all(setup.gateways, window, setup.patience)
-  Console.print("{day.date}: fetched {downloads.count(download => download is :file(_, _))}")
-  Exit.all_read.code
+  collected = Collection.of(setup.gateways, downloads, window)
+  documents = report.write(setup.feeders, collected, day, setup.rules)
+  reporting_server.upload(setup.reporting_server, setup.patience, documents)
+  documents.report
+}
+
+fn print_summary(uploaded: Report) {
+  Console.print("Uploaded the report for {uploaded.date}.")
+  for feeder in uploaded.feeders {
+    counts = feeder.intervals
+    losses = "{feeder.totals.loss_wh} Wh lost in {counts.loss.with_noun("interval", "intervals")}"
+    Console.print(
+      "feeder {feeder.name}: {losses}, {counts.estimated} estimated, {counts.incomplete} incomplete"
+    )
+  }
+
+  for gateway in uploaded.gateways {
+    problem = gateway.problem else continue
+    state = match gateway.status {
+      :fetched => "{gateway.rejected_rows.with_noun("row", "rows")} rejected"
+      :unreachable | :unreadable => "{gateway.status.name}"
+    }
+
+    Console.print("gateway {gateway.name}: {state} ({problem})")
+  }
+}
+
+fn chosen_day(date: time.Date?, local: zone.Zone, now: Moment) -> Day? {
+  Day.of(date else try local.to_local(now).date.plus_days(-1), local)
 }
 
 fn main() -> u8 {
@@ -42,5 +86,16 @@ fn main() -> u8 {
 
   day = chosen_day(options.date, setup.time_zone, Clock.now())
     else return Exit.bad_setup.with_message("that date doesn't divide into 15-minute intervals")
-  run(setup, day)
+
+  uploaded = reconcile(setup, day) catch e {
+    if e.had_no_effect() {
+      return Exit.not_uploaded.with_message("can't upload the report: {e}")
+    }
+
+    return Exit.perhaps_uploaded.with_message("the server didn't confirm the upload: {e}")
+  }
+
+  print_summary(uploaded)
+  has_every_file = uploaded.gateways.all(gateway => gateway.status is :fetched)
+  if has_every_file { Exit.uploaded.code } else { Exit.uploaded_without_a_gateway.code }
 }

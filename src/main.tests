@@ -1,8 +1,86 @@
 // These tests run the real main on a simulated machine, whose clock starts on 2027-03-01 at 09:00
 // UTC.
-import server/scenarios { CommandResult, peer_address, read_file, run_command, write_file }
+import json
+import multipart
+import server/scenarios {
+  Behavior, CommandResult, FakeResponse, PeerRequest, Peers, checkpoint, peer_address, read_file,
+  run_command, set_peer, set_peer_behavior, write_file,
+}
 
 with scenarios
+
+// ## The fake servers
+
+// `uploads` has each accepted form, by its idempotency key.
+shared type Servers { uploads: Map<Text, Upload> = Map() }
+
+data Upload { date: Text, report: Text, intervals: Text }
+
+Servers is Peers {
+  fn respond(edit self, request: PeerRequest) -> FakeResponse {
+    match request.route {
+      ["GET", "intervals.csv"] => FakeResponse { body: meter_file_for(request) }
+      ["POST", "balances"] => {
+        key = request.header("idempotency-key") else panic("an upload has a key")
+        @uploads[key] = upload_in(request) catch e { panic("a bad form: {e}") }
+        FakeResponse { status: 201 }
+      }
+      else => FakeResponse { status: 404 }
+    }
+  }
+}
+
+with Peers = Servers {}
+
+// The feeders balance, except that 50 Wh more goes into elm at noon, and 7 Wh more into oak at
+// 13:00. North's M2 is silent for the two intervals around midnight.
+fn meter_file_for(request: PeerRequest) -> Text {
+  var start = time.parse(request.query.get("from") else "") else panic("a fetch has a start")
+  end = time.parse(request.query.get("to") else "") else panic("a fetch has an end")
+  var text = "meter,start,wh\n"
+  while start < end {
+    clock = "{start}"[11..16]
+    if request.peer == "south" {
+      text.add("M1,{start},200\n")
+    } else {
+      text.add("H1,{start},{if clock == "12:00" { 150 } else { 100 }}\nM1,{start},60\n")
+      text.add("H2,{start},{if clock == "13:00" { 207 } else { 200 }}\n")
+      if clock != "23:45" and clock != "00:00" { text.add("M2,{start},40\n") }
+    }
+
+    start += 15m
+  }
+
+  text
+}
+
+fn upload_in(request: PeerRequest) -> Upload {
+  content_type = request.header("content-type") else panic("an upload has a type")
+  form = multipart.read_with_files(content_type, request.body)
+  date = form.fields.get("date") else panic("an upload has a date")
+  expect form.files.map(file => (file.header.field_name, file.header.client_file_name))
+    == [("report", "report-{date}.json"), ("intervals", "intervals-{date}.csv")]
+  Upload {
+    date,
+    report: form.files[0].content.utf8_lossy(),
+    intervals: form.files[1].content.utf8_lossy(),
+  }
+}
+
+fn last_upload() -> Upload {
+  Peers.uploads.values().last() else panic("nothing was uploaded")
+}
+
+fn Upload.decoded(self) -> Report { json.decode<Report>(@report) }
+
+fn Upload.loss_rows(self) -> List<Text> {
+  @intervals.lines().filter(row => row.contains(",loss,")).map(row => "{row}")
+}
+
+const elm_loss = "elm,2027-02-28T12:00:00.000Z,loss,150,100,50,0,0"
+const oak_loss = "oak,2027-02-28T13:00:00.000Z,loss,207,200,7,0,0"
+
+// ## Running the tool
 
 // Elm's meters are all at the north gateway, and oak has one at each.
 const config_template = `
@@ -41,15 +119,125 @@ fn edit_config(from: Str, to: Str) {
 
 fn add_setting(member: Str) { edit_config(`"gateways"`, "{member}, \"gateways\"") }
 
+// ## A night's run
+
+test "it uploads the losses in one post, and prints a summary" {
+  summary = """
+    Uploaded the report for 2027-02-28.
+    feeder elm: 50 Wh lost in 1 interval, 2 estimated, 0 incomplete
+    feeder oak: 7 Wh lost in 1 interval, 0 estimated, 0 incomplete
+
+    """
+  with_tool(() => {
+    since = checkpoint()
+    expect run_command("config.json") == CommandResult { stdout: summary }
+    expect since.outgoing_calls("POST").size == 1
+    expect last_upload().loss_rows() == [elm_loss, oak_loss]
+    expect last_upload().decoded().feeders.map(feeder => feeder.totals.loss_wh) == [50, 7]
+  })
+}
+
+test "the config's threshold and gap limit are used" {
+  with_tool(() => {
+    edit_config(`: 2,`, `: 1, "loss_threshold_wh": 7,`)
+    expect run_command("config.json").stdout.contains("0 estimated, 2 incomplete")
+    expect last_upload().loss_rows() == [elm_loss]
+  })
+}
+
+test "a gateway that doesn't answer is retried and named, and its meters show no loss" {
+  with_tool(() => {
+    add_setting(`"attempts": 3`)
+    set_peer("south", each(:stall, :drop, :status(503)))
+    since = checkpoint()
+    run = run_command("config.json")
+    expect run.exit_code == 1 and run.stdout.contains("gateway south: unreachable (")
+    expect since.outgoing_calls("GET").count(call => call.peer == "south") == 3
+    expect last_upload().decoded().gateways.map(gateway => (gateway.name, gateway.status))
+      == [("north", :fetched), ("south", :unreachable)]
+    expect last_upload().loss_rows() == [elm_loss]
+  })
+}
+
+test "the upload waits for the slowest gateway" {
+  with_tool(() => {
+    add_setting(`"timeout_seconds": 120`)
+    set_peer("south", :slow(100s))
+    expect run_command("config.json").exit_code == 0
+    expect last_upload().loss_rows() == [elm_loss, oak_loss]
+  })
+}
+
+test "with every gateway down, the report still goes, with no losses" {
+  with_tool(() => {
+    set_peer("north", :down)
+    set_peer("south", :down)
+    expect run_command("config.json").exit_code == 1
+    expect last_upload().decoded().feeders.map(feeder => feeder.intervals.incomplete) == [96, 96]
+  })
+}
+
+test "the summary tells of a file that can't be read, and of rejected rows" {
+  with_tool(() => {
+    set_peer_behavior("south", Behavior { body: "<html>" })
+    unreadable = run_command("config.json")
+    expect unreadable.exit_code == 1 and unreadable.stdout.contains("gateway south: unreadable")
+
+    set_peer_behavior("south", Behavior { body: "meter,start,wh\nM1,noon,5\n" })
+    damaged = run_command("config.json")
+    expect damaged.exit_code == 0 and damaged.stdout.contains("south: 1 row rejected (line 2: ")
+  })
+}
+
+// ## The upload
+
+test "an upload that's refused exits with 3" {
+  with_tool(() => {
+    set_peer("reports", each(:status(400), :down))
+    run = run_command("config.json")
+    expect run.exit_code == 3 and run.stdout == "" and run.stderr.contains("can't upload")
+  })
+}
+
+test "an upload whose replies are lost is retried under one key, and exits with 4" {
+  with_tool(() => {
+    set_peer("reports", :slow(40s))
+    since = checkpoint()
+    expect run_command("config.json").exit_code == 4
+    expect since.outgoing_calls("POST").size == 4 and Peers.uploads.size == 1
+  })
+}
+
+test "whatever fails, no loss is made up, and the exit code tells the truth" {
+  with_tool(() => {
+    run = simulate(() => run_command("config.json --date 2027-02-28"))
+    expect Peers.uploads.size <= 1
+    if run.exit_code is 0 | 1 { expect Peers.uploads.size == 1 }
+    if run.exit_code is 2 | 3 { expect Peers.uploads.is_empty() }
+    for upload in Peers.uploads.values() {
+      is_fetched = upload.decoded().gateways.map(gateway => gateway.status is :fetched)
+      expect upload.loss_rows() == match is_fetched {
+        [true, true] => [elm_loss, oak_loss]
+        [true, false] => [elm_loss]
+        else => []
+      }
+    }
+  })
+}
+
 // ## The command line and the config
 
 test "the day is yesterday in the config's time zone, unless a date is given" {
   with_tool(() => {
-    expect run_command("config.json").stdout.starts_with("2027-02-28")
-    expect run_command("config.json --date 2027-01-06").stdout.starts_with("2027-01-06")
+    expect run_command("config.json").exit_code == 0 and last_upload().date == "2027-02-28"
 
     add_setting(`"time_zone": "Pacific/Honolulu"`)
-    expect run_command("config.json").stdout.starts_with("2027-02-27")
+    expect run_command("config.json").exit_code == 0 and last_upload().date == "2027-02-27"
+
+    edit_config("Pacific/Honolulu", "Europe/Berlin")
+    expect run_command("config.json --date 2026-10-25").exit_code == 0
+    expect "{last_upload().decoded().from}" == "2026-10-24T22:00:00.000Z"
+    expect last_upload().intervals.lines().size == 1 + 2 * 100
   })
 }
 
