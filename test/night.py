@@ -1,0 +1,121 @@
+#!/usr/bin/env python3
+# Runs the built program, $PROGRAM, over real sockets. One server plays the reporting server and
+# four gateways: a busy one with 60,000 meters, one whose connection closes in the middle of a
+# reading, one whose file is over the size limit, and one that is out of service.
+import csv
+import datetime
+import email
+import http.server
+import io
+import json
+import os
+import subprocess
+import threading
+import time
+
+FEEDERS, METERS = 120, 499
+MIDNIGHT = datetime.datetime(2027, 1, 6)
+STARTS = {
+    at: (MIDNIGHT + datetime.timedelta(minutes=15 * at)).strftime("%Y-%m-%dT%H:%M:%SZ")
+    for at in range(-4, 100)
+}
+
+
+def big_file():
+    """Feeder f loses f + 1 Wh in intervals 10 and 20, but has a meter that is silent in 20."""
+    rows = ["meter,start,wh\n"]
+    for f in range(FEEDERS):
+        for at, start in STARTS.items():
+            lost = f + 1 if at in (10, 20) else 0
+            rows.append(f"H{f},{start},{METERS * (100 + at) + lost}\n")
+            rows.extend(f"M{f}-{m},{start},{100 + at}\n" for m in range(at == 20, METERS))
+    return "".join(rows).encode()
+
+
+BIG_FILE = big_file()
+CUT_FILE = f"meter,start,wh\nH,{STARTS[0]},1200\nM,{STARTS[0]},12".encode()
+polls_of_dead = []
+uploads = []
+
+
+class Servers(http.server.BaseHTTPRequestHandler):
+    def do_GET(self):
+        gateway = self.path.split("/")[1]
+        if gateway == "big":
+            self.reply(200, BIG_FILE, length=len(BIG_FILE))
+        elif gateway == "cut":
+            self.reply(200, CUT_FILE, length=None)
+        elif gateway == "huge":
+            self.reply(200, b"", length=(256 << 20) + 1)
+        else:
+            polls_of_dead.append(time.monotonic())
+            self.reply(503, b"", length=0)
+
+    def do_POST(self):
+        body = self.rfile.read(int(self.headers["Content-Length"]))
+        header = f"Content-Type: {self.headers['Content-Type']}\r\n\r\n".encode()
+        uploads.append({
+            part.get_param("name", header="content-disposition"): part.get_payload(decode=True).decode()
+            for part in email.message_from_bytes(header + body).get_payload()
+        })
+        self.reply(201, b"", length=0)
+
+    def reply(self, status, body, length):
+        self.send_response(status)
+        if length is not None:
+            self.send_header("Content-Length", str(length))
+        self.end_headers()
+        self.wfile.write(body)
+
+    def log_message(self, *_):
+        pass
+
+
+def feeder(name, gateway, head, downstream):
+    meters = [{"gateway": gateway, "id": id} for id in [head, *downstream]]
+    return {"name": name, "head": meters[0], "downstream": meters[1:]}
+
+
+server = http.server.ThreadingHTTPServer(("127.0.0.1", int(os.environ["PORT"])), Servers)
+threading.Thread(target=server.serve_forever, daemon=True).start()
+url = f"http://127.0.0.1:{server.server_port}"
+
+with open("config.json", "w") as config:
+    json.dump({
+        "report_url": f"{url}/balances",
+        "max_gap_intervals": 4,
+        "attempts": 2,
+        "gateways": [
+            {"name": name, "url": f"{url}/{name}", "seconds_between_requests": 3}
+            for name in ["big", "cut", "huge", "dead"]
+        ],
+        "feeders": [feeder("cut", "cut", "H", ["M"])] + [
+            feeder(f"F{f}", "big", f"H{f}", [f"M{f}-{m}" for m in range(METERS)])
+            for f in range(FEEDERS)
+        ],
+    }, config)
+
+run = subprocess.run(
+    [os.environ["PROGRAM"], "config.json", "--date", "2027-01-06"],
+    stdout=subprocess.PIPE, text=True, timeout=300,
+)
+assert run.returncode == 1, run
+assert "gateway dead: unreachable (it answered with status 503)" in run.stdout, run.stdout
+assert len(polls_of_dead) == 2 and polls_of_dead[1] - polls_of_dead[0] >= 3, polls_of_dead
+
+[upload] = uploads
+assert upload["date"] == "2027-01-06"
+
+report = json.loads(upload["report"])
+assert [(each["status"], each["rejected_rows"]) for each in report["gateways"]] == [
+    ("fetched", 0), ("fetched", 1), ("unreachable", 0), ("unreachable", 0),
+], report["gateways"]
+assert [int(each["totals"]["loss_wh"]) for each in report["feeders"]] == list(range(FEEDERS + 1))
+
+rows = list(csv.DictReader(io.StringIO(upload["intervals"])))
+assert len(rows) == 96 * (FEEDERS + 1)
+assert all(row["status"] == "incomplete" for row in rows[:96])
+for number, row in enumerate(rows[96:]):
+    f, at = divmod(number, 96)
+    expected = {10: ("loss", f + 1), 20: ("estimated", f + 1)}.get(at, ("no_loss", 0))
+    assert (row["status"], int(row["balance_wh"])) == expected, row
