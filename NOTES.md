@@ -18,3 +18,31 @@
 4. The report is uploaded only after every gateway's file has been fetched or marked unreachable.
 5. A gateway that doesn't answer is retried, and then named in the report.
 6. No gateway is polled faster than it tolerates.
+
+## Other rules
+- A gap that crosses midnight is measured whole, but the report lists only the part inside the day.
+  One with no reading on a side, as when the day isn't over, isn't filled.
+- A filled value is rounded to the nearest watt-hour, and a half upward.
+- A feeder's totals cover only the intervals in which every reading is real. `loss_wh` adds up the
+  whole balance of each loss, and a negative balance doesn't offset it.
+- A file's rows and columns may come in any order. Other columns, meters that no feeder lists and
+  rows outside the requested time are ignored. A blank `wh` is no reading.
+- A bad row is left out and counted, the first is explained, and the exit code stays 0. If its
+  meter and time can be read, that meter has no reading in that interval, whatever other rows say.
+  That covers a `wh` that isn't a 64-bit whole number, a time off the quarter hour, and two rows that
+  disagree. A row that's simply repeated counts once.
+- If a file comes with no length and its last row has no line ending, that row is rejected, since
+  it may have been cut off.
+- Silence, a broken connection and the statuses 408, 429, 500, 502, 503 and 504 are retried, after
+  waits that double from about 2 seconds up to a minute. Any other status but 200 marks a gateway
+  unreachable at once. Redirects aren't followed.
+- A Retry-After is obeyed, unless it goes past the time that all of a gateway's attempts may take.
+  That gateway is then unreachable.
+- A file of over 256 MiB marks its gateway unreachable. Up to 64 gateways are polled at once, and
+  pacing doesn't carry over from one run to the next.
+- The report is uploaded even if every gateway is unreachable. Each run uploads under a new
+  idempotency key, so the server should keep the latest report for a date.
+- The config is refused if it has an unknown setting, two gateways with one name or address, two
+  feeders with one name, or a feeder with no downstream meter, with a meter twice or with an unknown
+  gateway. A meter may be on several feeders, as the head of a branch is. A timeout or a time between
+  requests is at most a day.

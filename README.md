@@ -1,2 +1,88 @@
 # Feeder Balance Reconciler
-Checks a day of interval meter readings for losses on each feeder, as SPEC.md describes.
+A nightly command for a loss analyst. It pulls a day of 15-minute readings from substation gateways,
+fills short gaps by linear interpolation, and works out each feeder's balance: the head's energy
+minus the sum of the downstream meters. Then it uploads a report and a CSV of the intervals. It
+flags a loss only where every reading is real.
+
+## Running it
+    stet release -o out/feeder-balance
+    out/feeder-balance config.json                    # yesterday
+    out/feeder-balance config.json --date 2027-01-06
+
+```json
+{
+  "report_url": "http://127.0.0.1:8080/balances",
+  "time_zone": "Europe/Berlin",
+  "max_gap_intervals": 4,
+  "loss_threshold_wh": 50,
+  "gateways": [{"name": "north", "url": "http://127.0.0.1:8081", "seconds_between_requests": 10}],
+  "feeders": [
+    {
+      "name": "elm",
+      "head": {"gateway": "north", "id": "H1"},
+      "downstream": [{"gateway": "north", "id": "M1"}, {"gateway": "north", "id": "M2"}]
+    }
+  ]
+}
+```
+
+| Setting | Default | Meaning |
+|-|-|-|
+| `max_gap_intervals` | required | The longest gap that is filled, from 0 to 96 |
+| `loss_threshold_wh` | 0 | A balance has to be above this to be a loss |
+| `time_zone` | UTC | Where the day begins and ends. Times in the output are always UTC |
+| `attempts` | 4 | How many times a gateway or the upload is tried, up to 255 |
+| `timeout_seconds` | 30 | The time for each attempt, including the whole transfer |
+| a gateway's `seconds_between_requests` | 1 | The least time between two requests to it |
+
+It prints a line for each feeder, and one for each gateway that had a problem.
+
+| Exit code | Meaning |
+|-|-|
+| 0 | The report was uploaded, whether or not it has losses |
+| 1 | It was uploaded, but a gateway was unreachable or its file was unreadable |
+| 2 | The command line or the config is wrong, and nothing was sent |
+| 3 | It wasn't uploaded. Run it again with `--date` |
+| 4 | The server didn't confirm the upload, so it may or may not have the report |
+
+## What it reads and sends
+Each gateway gets `GET URL/intervals.csv?from=TIME&to=TIME`, which covers the day and
+`max_gap_intervals` more on each side. It answers with CSV, in which `start` is an RFC 3339 time, and
+`wh` is the interval's energy in whole watt-hours, negative for export:
+
+    meter,start,wh
+    H1,2027-01-06T00:00:00Z,1250
+
+The upload is one multipart POST to `report_url`, with an `Idempotency-Key` header and three parts:
+- `date` is the day.
+- `report` is JSON. It gives each gateway's `status` (`fetched`, `unreachable` or `unreadable`) and
+  any `problem`. For each feeder it has counts of its `intervals`, its `totals`, its `losses`, and
+  its meters' `gaps`, filled or not. Sums are strings of digits, so that no JSON reader rounds them.
+- `intervals` is CSV, with a row for each feeder and interval. Its columns are `feeder`, `start`,
+  `status`, `head_wh`, `downstream_wh`, `balance_wh`, `interpolated_meters` and `missing_meters`.
+
+| An interval's status | Meaning |
+|-|-|
+| `loss` | Every reading is real, and the balance is above the threshold |
+| `no_loss` | Every reading is real, and the balance isn't above the threshold |
+| `estimated` | A value was interpolated. The balance is given, but is never a loss |
+| `incomplete` | A meter is in a gap that wasn't filled, so the energies are left blank |
+
+## What's proved, and what's only tested
+Proved, for any readings:
+- An interval is a loss exactly when the head and every downstream meter have a real reading there,
+  and the balance of those readings is above the threshold.
+- A gap is filled exactly when it has a reading on each side and is no longer than the limit. Each
+  filled value lies between those two, within half a watt-hour of the line that joins them. A real
+  reading is never changed.
+- An interval has a balance unless a meter is in an unfilled gap, and it's exactly the head's energy
+  minus the downstream sum. Neither it nor a day's totals can overflow.
+- The upload begins only after the fetch from every gateway has ended, with a file or as
+  unreachable, and the uploaded report names every gateway.
+
+Only tested:
+- Reading the config and the meter files, and matching readings to meters and intervals.
+- Listing the gaps, and writing the results into the report and the CSV. The way from a file to the
+  CSV is compared with a plain model on generated readings.
+- Retries, pacing, the upload and the exit codes, against fake servers and simulated faults.
+- Size: a gateway with 60,000 meters takes about 5 seconds and 530 MB.
