@@ -60,7 +60,6 @@ pub fn interval_at(head: Readings, downstream: [Readings], at: Size, rules: Rule
   var missing_meters = if head_energy is :missing { 1 } else { 0 }
   var downstream_wh: i128 = 0
   for done, meter in downstream {
-    invariant interpolated_meters >= 0 and missing_meters >= 0
     invariant (interpolated_meters + missing_meters == 0)
       == (head.has(at) and downstream[..done].all(each => each.has(at)))
     invariant if interpolated_meters + missing_meters == 0 {

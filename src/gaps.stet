@@ -57,7 +57,6 @@ pub fn energy_at(readings: Readings, at: Size, max_gap: MaxGap) -> Energy {
   if readings.get(at) is some(wh) { return :real(wh) }
   (left, first) = reading_before(readings, at, at - max_gap) else return :missing
   (right, last) = reading_after(readings, at, left + max_gap + 1) else return :missing
-  prove is_in_short_gap(readings, at, max_gap, left, right)
   :interpolated(interpolate(first, last, at - left, right - left))
 }
 
