@@ -88,6 +88,12 @@ test "a file without the header is refused" {
 }
 
 test "a damaged row costs no other meter its readings" (junk: List<u8>) {
-  text = concat(["meter,start,wh\n", junk, "\nintact,2027-01-06T00:00:00Z,5\n"])
-  expect read_text(text).of("intact") == [(0, 5)]
+  other = "m".repeat(junk.size + 1)  // This is too long for the junk to name.
+  text = concat(["meter,start,wh\n", junk, "\n{other},2027-01-06T00:00:00Z,5\n"])
+  expect read_text(text).of(other) == [(0, 5)]
+}
+
+test "a damaged row casts doubt on its own meter's reading in that interval" {
+  file = read_rows(["a,2027-01-06T00:00:00Z,\u{0}", "a,2027-01-06T00:00:00Z,5"])
+  expect file.of("a") == [] and file.first_rejection == Rejection { line: 2, problem: :bad_energy }
 }
