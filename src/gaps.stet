@@ -12,6 +12,9 @@ pub type MaxGap = Int where 0 <= it <= 96
 pub type Energy = real(Int) | interpolated(Int) | missing
 
 pub fn Energy.wh(self) -> Int? {
+  claim (result is none) == (self is :missing)
+  claim if result is some(wh) { self == :real(wh) or self == :interpolated(wh) }
+
   match self {
     :real(wh) | :interpolated(wh) => wh
     :missing => none

@@ -21,6 +21,11 @@ pub fn fetch_all(gateways: [Gateway], window: Window, patience: Patience) -> Lis
 }
 
 pub fn fetch(gateway: Gateway, window: Window, patience: Patience) -> Download {
+  // No gateway is marked unreachable without a call, or if the call brought its file.
+  claim any web.Client.send(_, _, _) returned sent {
+    (result is :file(_, _)) == (sent is :response(response) and response.status == 200)
+  }
+
   from = window.day.start_of(window.first())
   to = window.day.start_of(window.end())
 
