@@ -2,16 +2,18 @@
 // UTC.
 import json
 import multipart
+import tasks
 import server/scenarios {
   Behavior, CommandResult, FakeResponse, PeerRequest, Peers, checkpoint, peer_address, read_file,
-  run_command, set_peer, set_peer_behavior, write_file,
+  run_command, set_peer, set_peer_behavior, wait, write_file,
 }
 
 with scenarios
 
 // ## The fake servers
 
-// `uploads` has each accepted form, by its idempotency key.
+// `uploads` has each accepted form, by its idempotency key. As a real server would, it drops a form
+// whose key it has seen.
 shared type Servers { uploads: Map<Text, Upload> = Map() }
 
 data Upload { date: Text, report: Text, intervals: Text }
@@ -22,7 +24,8 @@ Servers is Peers {
       ["GET", "intervals.csv"] => FakeResponse { body: meter_file_for(request) }
       ["POST", "balances"] => {
         key = request.header("idempotency-key") else panic("an upload has a key")
-        @uploads[key] = upload_in(request) catch e { panic("a bad form: {e}") }
+        upload = upload_in(request) catch e { panic("a bad form: {e}") }
+        if not @uploads.has(key) { @uploads[key] = upload }
         FakeResponse { status: 201 }
       }
       else => FakeResponse { status: 404 }
@@ -196,6 +199,38 @@ test "an upload that's refused exits with 3" {
     set_peer("reports", each(:status(400), :down))
     run = run_command("config.json")
     expect run.exit_code == 3 and run.stdout == "" and run.stderr.contains("can't upload")
+  })
+}
+
+test "the server keeps each night's report" {
+  with_tool(() => {
+    for _ in 0..3 {
+      expect run_command("config.json").exit_code == 0
+      wait(24h)
+    }
+
+    expect Peers.uploads.values().map(upload => upload.date)
+      == ["2027-02-28", "2027-03-01", "2027-03-02"]
+  })
+}
+
+test "a second run for a date gets through, with the readings that the first one lacked" {
+  with_tool(() => {
+    set_peer("south", :status(404))
+    expect run_command("config.json --date 2027-02-28").exit_code == 1
+
+    set_peer("south", :ok)
+    expect run_command("config.json --date 2027-02-28").exit_code == 0
+    expect Peers.uploads.values().map(upload => upload.loss_rows())
+      == [[elm_loss], [elm_loss, oak_loss]]
+  })
+}
+
+// The server keeps the latest report for a date, so one that's the same as an older one counts too.
+test "runs at the same time, with the same report, each have their own key" {
+  with_tool(() => {
+    runs = simulate(only: [], () => tasks.map_index(3, _ => run_command("config.json")))
+    expect runs.all(run => run.exit_code == 0) and Peers.uploads.size == 3
   })
 }
 
