@@ -6,8 +6,6 @@ import ./helpers { sample_day }
 
 with fake_net, Http = client.new_pool(quiet: true)
 
-const patience = Patience { attempts: 3, timeout: 10s }
-
 data Heard { port: Int, at_ms: Int, request: Text }
 data Outcome { downloads: List<Download>, heard: List<Heard> }
 
@@ -17,9 +15,15 @@ fn gateway_at(url: Url, time_between_requests: config.Wait = 1s) -> Gateway {
 
 // Ports 80 and 81 accept connections. `answer` gets the port, and how many requests it has had.
 fn play(gateways: [Gateway], answer: fn(Int, Int) -> List<Step>) -> Outcome {
+  play_with(Setup {}, gateways, answer)
+}
+
+data Setup { patience: Patience = Patience { attempts: 3, timeout: 10s } }
+
+fn play_with(setup: Setup, gateways: [Gateway], answer: fn(Int, Int) -> List<Step>) -> Outcome {
   var heard = List<Heard>()
   run = with_peers(
-    2h,
+    24h,
     [Server { port: 80 }, Server { port: 81 }],
     [],
     (event, received) => {
@@ -27,9 +31,14 @@ fn play(gateways: [Gateway], answer: fn(Int, Int) -> List<Step>) -> Outcome {
       heard.push(Heard { port: event.port, at_ms: event.at_ms, request })
       answer(event.port, heard.count(each => each.port == event.port))
     },
-    () => fetch_all(gateways, Window { day: sample_day(), margin: 2 }, patience),
+    () => fetch_all(gateways, Window { day: sample_day(), margin: 2 }, setup.patience),
   )
   Outcome { downloads: run.result else panic("the fetches didn't end"), heard }
+}
+
+// Returns the time from each request to the next.
+fn Outcome.pauses_ms(self) -> List<Int> {
+  List.filled_by(@heard.size - 1, at => @heard[at + 1].at_ms - @heard[at].at_ms)
 }
 
 fn file(text: Str) -> Download { :file(copy text.bytes, false) }
@@ -91,6 +100,60 @@ test "an answer that a retry wouldn't change isn't retried, or taken for a file"
   outcome = play([gateway_at("http://north:80")], (_, _) => response_steps(0, status, "rows"))
   expect outcome.downloads == [:unreachable("it answered with status {status}")]
   expect outcome.heard.size == 1
+}
+
+test "of the statuses from 201 to 599, just the six in NOTES.md are retried" {
+  var retried = List<Int>()
+  for status in 201..600 {
+    outcome = play([gateway_at("http://north:80")], (_, _) => response_steps(0, status, ""))
+    expect outcome.downloads == [:unreachable("it answered with status {status}")]
+    expect outcome.heard.size is 1 | 3
+    if outcome.heard.size == 3 { retried.push(status) }
+  }
+
+  expect retried == [408, 429, 500, 502, 503, 504]
+}
+
+test "a redirect isn't followed" {
+  status = each(301, 302, 303, 307, 308)
+  redirect = "HTTP/1.1 {status} Moved\r\nlocation: /moved.csv\r\ncontent-length: 0\r\n\r\n"
+  outcome = play([gateway_at("http://north:80")], (_, _) => raw_reply(redirect))
+  expect outcome.downloads is [:unreachable(_)] and outcome.heard.size == 1
+}
+
+test "the waits between attempts double from about 2 seconds up to a minute" {
+  setup = Setup { patience: Patience { attempts: 9, timeout: 10s } }
+  outcome = play_with(setup, [gateway_at("http://north:80")], (_, _) => response_steps(0, 500, ""))
+  expect outcome.heard.size == 9
+
+  // Each wait is shortened at random, by up to half.
+  for at, longest_ms in [2000, 4000, 8000, 16_000, 32_000, 60_000, 60_000, 60_000] {
+    expect longest_ms / 2 <= outcome.pauses_ms()[at] <= longest_ms + 50
+  }
+}
+
+test "a gateway gets every attempt, even if there are 255 and each one times out" {
+  setup = Setup { patience: Patience { attempts: 255, timeout: 90s } }
+  gateway = gateway_at("http://north:80", each(1s, 2m))
+  expect play_with(setup, [gateway], (_, _) => []).heard.size == 255
+}
+
+test "many gateways that are failing at once each get every attempt, 64 at a time" {
+  gateways = List.filled_by(70, _ => gateway_at("http://north:80", 1ms))
+  setup = Setup { patience: Patience { attempts: 5, timeout: 10s } }
+  outcome = play_with(setup, gateways, (_, _) => response_steps(9000, 500, ""))
+  expect outcome.heard.count(each => each.at_ms < 9000) == 64
+  expect outcome.heard.size == 5 * 70 and outcome.downloads.size == 70
+}
+
+test "a gateway that drops a kept connection isn't asked again before its turn" {
+  kept = send(0, "HTTP/1.1 500 Error\r\ncontent-length: 0\r\n\r\n")
+  dropped = each(Step { action: :close }, Step { action: :reset })
+  outcome = play([gateway_at("http://north:80", 1500ms)], (_, count) => {
+    if count == 1 { [kept] } else { [dropped] }
+  })
+
+  expect outcome.heard.size == 3 and outcome.pauses_ms().all(pause => pause >= 1500)
 }
 
 test "a gateway's Retry-After is obeyed" {

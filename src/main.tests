@@ -162,6 +162,30 @@ test "a gateway that doesn't answer is retried and named, and its meters show no
   })
 }
 
+test "each gateway is polled at the pace that the config gives it" {
+  with_tool(() => {
+    edit_config(`"name": "south"`, `"name": "south", "seconds_between_requests": 300`)
+    for gateway in ["north", "south"] { set_peer(gateway, :status(500)) }
+    since = checkpoint()
+    expect run_command("config.json").exit_code == 1
+
+    polls = since.outgoing_calls("GET")
+    north = polls.filter(poll => poll.peer == "north")
+    south = polls.filter(poll => poll.peer == "south")
+    expect north.size == 4 and north[3].at - north[0].at < 15_000
+    expect south.size == 4
+    for at in 1..4 { expect south[at].at - south[at - 1].at >= 300_000 }
+  })
+}
+
+test "a gateway has 30 seconds to answer, unless the config says otherwise" {
+  (delay, exit_code) = each((29s, 0), (31s, 1))
+  with_tool(() => {
+    set_peer("south", :slow(delay))
+    expect run_command("config.json").exit_code == exit_code
+  })
+}
+
 test "the upload waits for the slowest gateway" {
   with_tool(() => {
     add_setting(`"timeout_seconds": 120`)
@@ -199,6 +223,20 @@ test "an upload that's refused exits with 3" {
     set_peer("reports", each(:status(400), :down))
     run = run_command("config.json")
     expect run.exit_code == 3 and run.stdout == "" and run.stderr.contains("can't upload")
+  })
+}
+
+test "an upload is tried again after a status that may pass, and after no other" {
+  status = each(301, 400, 401, 404, 408, 413, 429, 500, 501, 502, 503, 504)
+  with_tool(() => {
+    set_peer("reports", :status(status))
+    since = checkpoint()
+    run = run_command("config.json")
+    expect since.outgoing_calls("POST").size
+      == if status is 408 | 429 | 500 | 502 | 503 | 504 { 4 } else { 1 }
+
+    // Only a refusal shows that the server doesn't have the report. A timeout doesn't.
+    expect run.exit_code == if status is 400 | 401 | 404 | 413 | 429 { 3 } else { 4 }
   })
 }
 
