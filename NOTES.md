@@ -36,6 +36,8 @@
 - Silence, a broken connection and the statuses 408, 429, 500, 502, 503 and 504 are retried, after
   waits that double from about 2 seconds up to a minute. Any other status but 200 marks a gateway
   unreachable at once. Redirects aren't followed.
+- A gateway's time between requests counts from the end of one attempt to the start of the next. If
+  it's above 2 seconds, the waits double from there, and if it's above a minute, every wait is that.
 - A Retry-After is obeyed, unless it goes past the time that all of a gateway's attempts may take.
   That gateway is then unreachable.
 - A file of over 256 MiB marks its gateway unreachable. Up to 64 gateways are polled at once, and

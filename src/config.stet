@@ -21,13 +21,14 @@ pub type Config {
 // How often a server is tried, and how long it has to answer each time.
 pub data Patience { attempts: Attempts, timeout: Wait }
 
+pub const first_backoff = 2s
 pub const longest_backoff = 1m
 
 pub fn Patience.retry(self) -> web.Retry {
   web.Retry {
     max_attempts: @attempts,
     statuses: [408, 429, 500, 502, 503, 504],
-    first_delay: 2s,
+    first_delay: first_backoff,
     max_delay: longest_backoff,
     budget: false,  // A budget would give a server fewer attempts than the config asks for.
   }

@@ -42,13 +42,25 @@ pub fn fetch(gateway: Gateway, window: Window, patience: Patience) -> Download {
 }
 
 fn client_for(gateway: Gateway, patience: Patience) -> web.Client {
-  // This leaves time for every attempt and its turn. Without a limit, one gateway's Retry-After
-  // could hold up the report for a day.
-  time_per_attempt = patience.timeout + config.longest_backoff + gateway.time_between_requests * 2
+  pace = gateway.time_between_requests
+
+  // A turn under `max_rate` counts from before the connection is made, so a request that was slow
+  // to connect could arrive just ahead of the next one. The wait between attempts starts only when
+  // one has ended, so it's never shorter than the pace either.
+  retry = web.Retry {
+    ..patience.retry(),
+    first_delay: max(config.first_backoff, pace),
+    max_delay: max(config.longest_backoff, pace),
+    jitter: false,
+    // This leaves time for every attempt and its turn. Without a limit, one gateway's Retry-After
+    // could hold up the report for a day.
+    time_limit: (patience.timeout + config.longest_backoff + pace * 2) * patience.attempts,
+  }
+
   web.Client {
     site: gateway.site,
     timeout: patience.timeout,
-    retry: web.Retry { ..patience.retry(), time_limit: time_per_attempt * patience.attempts },
-    max_rate: rate_limit.WindowLimit { n: 1, per: gateway.time_between_requests },
+    retry,
+    max_rate: rate_limit.WindowLimit { n: 1, per: pace },
   }
 }

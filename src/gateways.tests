@@ -18,13 +18,17 @@ fn play(gateways: [Gateway], answer: fn(Int, Int) -> List<Step>) -> Outcome {
   play_with(Setup {}, gateways, answer)
 }
 
-data Setup { patience: Patience = Patience { attempts: 3, timeout: 10s } }
+// `dials` says how each attempt to connect to port 80 goes, and the last one repeats.
+data Setup {
+  patience: Patience = Patience { attempts: 3, timeout: 10s },
+  dials: List<fake_net.ConnectOutcome> = [],
+}
 
 fn play_with(setup: Setup, gateways: [Gateway], answer: fn(Int, Int) -> List<Step>) -> Outcome {
   var heard = List<Heard>()
   run = with_peers(
     24h,
-    [Server { port: 80 }, Server { port: 81 }],
+    [Server { port: 80, dials: setup.dials }, Server { port: 81 }],
     [],
     (event, received) => {
       request = test_peers.read_http_message(edit received) else return []
@@ -57,7 +61,7 @@ test "a gateway is asked once, for the day and its margin" {
   )
 }
 
-type Fault = silence | reset | short_body | error_500 | error_503
+type Fault = silence | reset | short_body | error_500 | error_503 | busy | busy_for_a_second
 
 fn Fault.steps(self) -> List<Step> {
   match self {
@@ -66,6 +70,8 @@ fn Fault.steps(self) -> List<Step> {
     :short_body => raw_reply("HTTP/1.1 200 OK\r\ncontent-length: 9\r\n\r\nro")
     :error_500 => response_steps(0, 500, "")
     :error_503 => response_steps(0, 503, "")
+    :busy => response_steps(0, 429, "")
+    :busy_for_a_second => busy_for(1)
   }
 }
 
@@ -126,9 +132,8 @@ test "the waits between attempts double from about 2 seconds up to a minute" {
   outcome = play_with(setup, [gateway_at("http://north:80")], (_, _) => response_steps(0, 500, ""))
   expect outcome.heard.size == 9
 
-  // Each wait is shortened at random, by up to half.
-  for at, longest_ms in [2000, 4000, 8000, 16_000, 32_000, 60_000, 60_000, 60_000] {
-    expect longest_ms / 2 <= outcome.pauses_ms()[at] <= longest_ms + 50
+  for at, wait_ms in [2000, 4000, 8000, 16_000, 32_000, 60_000, 60_000, 60_000] {
+    expect wait_ms <= outcome.pauses_ms()[at] <= wait_ms + 50
   }
 }
 
@@ -154,6 +159,32 @@ test "a gateway that drops a kept connection isn't asked again before its turn" 
   })
 
   expect outcome.heard.size == 3 and outcome.pauses_ms().all(pause => pause >= 1500)
+}
+
+test "a request that was slow to connect doesn't crowd the next one" {
+  setup = Setup { dials: [:delay(7000), :delay(0)] }
+  gateway = gateway_at("http://north:80", 10s)
+  outcome = play_with(setup, [gateway], (_, _) => response_steps(0, 500, ""))
+  expect outcome.heard.size == 3
+  for pause in outcome.pauses_ms() { expect pause >= 10_000 }
+}
+
+type DialMs = Int where 0 <= it <= 9000
+type PaceMs = Int where 1 <= it <= 600_000
+
+test "however it fails and however long it takes to connect, a gateway's pace is kept" (
+  attempts: [(DialMs, Fault); 5],
+  pace_ms: PaceMs,
+) {
+  setup = Setup {
+    patience: Patience { attempts: 5, timeout: 10s },
+    dials: attempts.map(((dial_ms, _)) => fake_net.ConnectOutcome.delay(dial_ms)),
+  }
+
+  gateway = gateway_at("http://north:80", Duration.from_ms(pace_ms))
+  outcome = play_with(setup, [gateway], (_, count) => attempts[count - 1].1.steps())
+  expect outcome.downloads is [:unreachable(_)] and outcome.heard.size == 5
+  for pause in outcome.pauses_ms() { expect pause >= pace_ms }
 }
 
 test "a gateway's Retry-After is obeyed" {
