@@ -48,3 +48,5 @@
   feeders with one name, or a feeder with no downstream meter, with a meter twice or with an unknown
   gateway. A meter may be on several feeders, as the head of a branch is. A timeout or a time between
   requests is at most a day.
+- Two addresses are the same if they differ only in the host's case, a default port, escapes, a
+  closing slash or a query. Two host names that lead to one machine aren't noticed.

@@ -4,6 +4,7 @@ import settings
 import system
 import time
 import tzdata
+import url as urls
 import web
 import zone
 import ./balance { Rules, Threshold }
@@ -101,9 +102,21 @@ fn check_gateways(gateways: [Gateway]) {
   }
 
   // One gateway under two names would be polled twice at once.
-  if first_repeat(gateways.filter_map(gateway => gateway.site.address_of("/"))) is some(url) {
+  if first_repeat(gateways.filter_map(gateway => plain_address(gateway.site))) is some(url) {
     fail Mistake { message: "two gateways are at {url}" }
   }
+}
+
+// Spells an address in one way, whatever its host's case, its escapes and its closing slash, and
+// whether or not it names the default port.
+fn plain_address(site: web.Site) -> Text? {
+  address = try site.address_of("/")
+  parts = urls.parse(address) else return address
+  scheme = parts.normalized_scheme() else return address
+  host = parts.normalized_host() else return address
+  port = parts.port else if scheme == "https" { 443 } else { 80 }
+  path = parts.path.trim_suffix("/")
+  "{scheme}://{host}:{port}{path.percent_decode() else path}"
 }
 
 fn check_feeders(feeders: [Feeder], gateway_names: Set<Name>) {
