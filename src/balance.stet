@@ -44,6 +44,16 @@ pub fn interval_at(head: Readings, downstream: [Readings], at: Size, rules: Rule
       or downstream.any(meter => energy_at(meter, at, rules.max_gap) is :missing))
   claim (result.status is :incomplete) == (result.balance is none)
 
+  // A balance that rests on an interpolated value is an estimate, and so stays out of the totals.
+  claim (result.status is :loss | :no_loss)
+    == (head.has(at) and downstream.all(meter => meter.has(at)))
+
+  // The counts are of the meters that were interpolated or missing, the head too.
+  claim result.interpolated_meters
+    == ([head] + downstream).count(meter => energy_at(meter, at, rules.max_gap) is :interpolated(_))
+  claim result.missing_meters
+    == ([head] + downstream).count(meter => energy_at(meter, at, rules.max_gap) is :missing)
+
   // The balance is the head's energy minus the sum of the downstream meters'.
   claim if result.balance is some(balance) {
     energy_at(head, at, rules.max_gap).wh() == some(balance.head_wh)
@@ -123,6 +133,8 @@ pub fn totals_of(intervals: [Interval]) -> Totals {
 }
 
 fn Interval.measured(self) -> Balance? {
+  claim result == if @status is :estimated | :incomplete { none } else { @balance }
+
   match @status {
     :loss | :no_loss => @balance
     :estimated | :incomplete => none

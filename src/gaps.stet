@@ -107,8 +107,30 @@ fn interpolate(first: Int, last: Int, step: Size, steps: Size) -> Int {
 // A run of intervals with no real reading, from `first` up to but not including `end`.
 pub data Gap { first: Size, end: Size, is_filled: Bool }
 
+// Whether `gap` is a whole run of intervals with no reading, as far as it lies in `0..size`, and is
+// called filled exactly when its intervals are.
+pub spec fn is_gap(gap: Gap, readings: Readings, size: Int, max_gap: MaxGap) -> Bool {
+  gap.first < gap.end <= size
+    and (gap.first == 0 or readings.has(gap.first - 1))
+    and (gap.end == size or readings.has(gap.end))
+    and every at in gap.first..gap.end {
+      not readings.has(at)
+        and gap.is_filled == (energy_at(readings, at, max_gap) is :interpolated(_))
+    }
+}
+
 // Returns the gaps in the intervals from 0 up to `size`. One that goes beyond them is cut to fit.
 pub fn find_all(readings: Readings, size: Size, max_gap: MaxGap) -> List<Gap> {
+  // Every gap is marked.
+  claim every at in 0..size {
+    readings.has(at) or any gap in result { gap.first <= at < gap.end }
+  }
+
+  // Nothing else is, and each gap is listed once, in order.
+  claim every gap in result { is_gap(gap, readings, size, max_gap) }
+  claim every later in 1..result.size { result[later - 1].end < result[later].first }
+  claim terminates
+
   var found = List<Gap>(), at: Size = 0
   while at < size {
     first = at
