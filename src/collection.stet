@@ -59,8 +59,21 @@ fn without_file(name: Str, status: GatewayStatus, problem: Str) -> (GatewayRepor
   (GatewayReport { name, status, problem }, MeterFile.empty())
 }
 
+const no_readings: Readings = Map()
+
+// What the file from a meter's own gateway has under that meter's id.
+pub spec fn Collection.own_readings(self, meter: Meter) -> Readings {
+  if @files.get(meter.gateway) is some(file) and file.meters.get(meter.id) is some(readings) {
+    readings
+  } else {
+    no_readings
+  }
+}
+
 // A meter has no readings if its gateway sent no file, or a file that doesn't mention it.
 pub fn Collection.readings_of(self, meter: Meter) -> Readings {
+  claim identical(result, @own_readings(meter))
+
   file = @files.get(meter.gateway) else panic("the config's meters are all at its gateways")
-  file.meters.get(meter.id) else Map()
+  file.meters.get(meter.id) else no_readings
 }

@@ -37,22 +37,100 @@ const columns: List<Text> = [
   "missing_meters",
 ]
 
+// A feeder's intervals, worked out from the readings of its own meters.
+pub spec fn own_intervals(
+  feeder: Feeder,
+  collected: Collection,
+  day: Day,
+  rules: Rules,
+) -> List<Interval> {
+  head = collected.own_readings(feeder.head)
+  downstream = feeder.downstream.map(meter => collected.own_readings(meter))
+  range_list(0, day.size).map(at => balance.interval_at(head, downstream, at, rules))
+}
+
+spec fn has_counts(counts: Counts, intervals: [Interval]) -> Bool {
+  counts.loss == intervals.count(each => each.status == :loss)
+    and counts.no_loss == intervals.count(each => each.status == :no_loss)
+    and counts.estimated == intervals.count(each => each.status == :estimated)
+    and counts.incomplete == intervals.count(each => each.status == :incomplete)
+}
+
+// Whether `losses` has just the intervals that are losses, in order, with their times and balances.
+spec fn has_losses(losses: [Loss], intervals: [Interval], day: Day) -> Bool {
+  flagged = range_list(0, intervals.size).filter(at => intervals[at].status is :loss)
+  losses.size == flagged.size and every n, at in flagged {
+    losses[n].start == day.start_of(at)
+      and intervals[at].balance?.balance_wh == losses[n].balance_wh
+  }
+}
+
+pub spec fn is_report_on(
+  report: FeederReport,
+  feeder: Feeder,
+  collected: Collection,
+  day: Day,
+  rules: Rules,
+) -> Bool {
+  opaque
+
+  intervals = own_intervals(feeder, collected, day, rules)
+  report.name == feeder.name
+    and has_counts(report.intervals, intervals)
+    and report.totals == balance.totals_of(intervals)
+    and has_losses(report.losses, intervals, day)
+}
+
+// Whether every one of the feeder's meters has a real reading in the interval `at`, and by those
+// readings `lost_wh` more went in than was used.
+pub spec fn is_real_loss(lost_wh: Int, at: Int, feeder: Feeder, collected: Collection) -> Bool {
+  collected.own_readings(feeder.head).get(at) is some(head_wh)
+    and (every meter in feeder.downstream { collected.own_readings(meter).has(at) })
+    and lost_wh
+      == head_wh - feeder.downstream.sum(meter => collected.own_readings(meter).get(at) else 0)
+    and lost_wh > 0
+}
+
+pub spec fn are_real(losses: [Loss], feeder: Feeder, collected: Collection, day: Day) -> Bool {
+  every loss in losses {
+    any at in 0..day.size {
+      loss.start == day.start_of(at) and is_real_loss(loss.balance_wh, at, feeder, collected)
+    }
+  }
+}
+
+proof fn flagged_loss_is_real(
+  at: Size,
+  feeder: Feeder,
+  collected: Collection,
+  day: Day,
+  rules: Rules,
+) {
+  require at < day.size
+
+  spec interval = own_intervals(feeder, collected, day, rules)[at]
+  claim if interval.status is :loss {
+    interval.balance is some(sums) and is_real_loss(sums.balance_wh, at, feeder, collected)
+  }
+}
+
 pub fn write(feeders: [Feeder], collected: Collection, day: Day, rules: Rules) -> Documents {
+  claim result.report.feeders.size == feeders.size
+  claim every n, feeder in feeders {
+    is_report_on(result.report.feeders[n], feeder, collected, day, rules)
+  }
+
+  // No feeder is accused of a loss on an estimate, or on another feeder's readings.
+  claim every n, feeder in feeders {
+    are_real(result.report.feeders[n].losses, feeder, collected, day)
+  }
+
   var rows = csv.Writer.for_programs(','), feeder_reports = List<FeederReport>()
   rows.write_row(columns)
   for feeder in feeders {
-    head = collected.readings_of(feeder.head)
-    downstream = feeder.downstream.map(meter => collected.readings_of(meter))
-    intervals = List.filled_by(day.size, at => balance.interval_at(head, downstream, at, rules))
+    intervals = intervals_of(feeder, collected, day, rules)
     for at, interval in intervals { rows.write_row(csv_row(feeder, day.start_of(at), interval)) }
-
-    feeder_reports.push(FeederReport {
-      name: feeder.name,
-      intervals: counts_of(intervals),
-      totals: balance.totals_of(intervals),
-      losses: losses_in(intervals, day),
-      gaps: feeder.meters().flat_map(meter => gaps_of(meter, collected, day, rules)),
-    })
+    feeder_reports.push(report_on(feeder, intervals, collected, day, rules))
   }
 
   report = Report {
@@ -68,6 +146,42 @@ pub fn write(feeders: [Feeder], collected: Collection, day: Day, rules: Rules) -
   Documents { report, intervals_csv: rows.take_text() }
 }
 
+fn intervals_of(feeder: Feeder, collected: Collection, day: Day, rules: Rules) -> List<Interval> {
+  claim result == own_intervals(feeder, collected, day, rules)
+
+  head = collected.readings_of(feeder.head)
+  downstream = feeder.downstream.map(meter => collected.readings_of(meter))
+  List.filled_by(day.size, at => balance.interval_at(head, downstream, at, rules))
+}
+
+fn report_on(
+  feeder: Feeder,
+  intervals: [Interval],
+  collected: Collection,
+  day: Day,
+  rules: Rules,
+) -> FeederReport {
+  proved require intervals == own_intervals(feeder, collected, day, rules)
+  claim is_report_on(result, feeder, collected, day, rules)
+  claim are_real(result.losses, feeder, collected, day)
+
+  prove every at, interval in intervals {
+    if interval.status is :loss {
+      interval.balance is some(sums) and is_real_loss(sums.balance_wh, at, feeder, collected)
+    }
+  } by {
+    flagged_loss_is_real(at, feeder, collected, day, rules)
+  }
+
+  FeederReport {
+    name: feeder.name,
+    intervals: counts_of(intervals),
+    totals: balance.totals_of(intervals),
+    losses: losses_in(intervals, day),
+    gaps: feeder.meters().flat_map(meter => gaps_of(meter, collected, day, rules)),
+  }
+}
+
 fn csv_row(feeder: Feeder, start: Moment, interval: Interval) -> List<Text> {
   var cells: List<Text> = [feeder.name, "{start}", interval.status.name]
   cells.append(match interval.balance {
@@ -80,6 +194,8 @@ fn csv_row(feeder: Feeder, start: Moment, interval: Interval) -> List<Text> {
 }
 
 fn counts_of(intervals: [Interval]) -> Counts {
+  claim has_counts(result, intervals)
+
   Counts {
     loss: intervals.count(interval => interval.status is :loss),
     no_loss: intervals.count(interval => interval.status is :no_loss),
@@ -89,6 +205,12 @@ fn counts_of(intervals: [Interval]) -> Counts {
 }
 
 fn losses_in(intervals: [Interval], day: Day) -> List<Loss> {
+  proved require every each in intervals {
+    if each.status is :loss { each.balance is not none }
+  }
+
+  claim has_losses(result, intervals, day)
+
   var losses = List<Loss>()
   for at, interval in intervals {
     if interval.status is :loss and interval.balance is some(sums) {
