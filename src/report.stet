@@ -6,7 +6,7 @@ import ./balance { Interval, Rules, Totals }
 import ./collection { Collection, GatewayReport }
 import ./config { Feeder, Meter }
 import ./day { Day }
-import ./gaps
+import ./gaps { Gap }
 
 pub data Report is Json {
   date: time.Date,
@@ -114,6 +114,54 @@ proof fn flagged_loss_is_real(
   }
 }
 
+// Whether `listed` is `gap` by the clock, and `gap` is a gap in the readings of the meter it names.
+spec fn stands_for(
+  listed: MeterGap,
+  gap: Gap,
+  collected: Collection,
+  day: Day,
+  rules: Rules,
+) -> Bool {
+  gaps.is_gap(gap, collected.own_readings(listed.meter), day.size, rules.max_gap)
+    and listed.from == day.start_of(gap.first)
+    and listed.to == day.start_of(gap.end)
+    and listed.is_filled == gap.is_filled
+}
+
+// Whether each interval in which `meter` has no reading is in one of the gaps listed for it.
+spec fn has_every_gap(
+  list: [MeterGap],
+  meter: Meter,
+  collected: Collection,
+  day: Day,
+  rules: Rules,
+) -> Bool {
+  every at in 0..day.size {
+    collected.own_readings(meter).has(at) or any listed in list {
+      listed.meter == meter and any gap: Gap {
+        gap.first <= at < gap.end and stands_for(listed, gap, collected, day, rules)
+      }
+    }
+  }
+}
+
+// Whether `list` has every gap of the feeder's meters, and nothing else.
+pub spec fn marks_gaps(
+  list: [MeterGap],
+  feeder: Feeder,
+  collected: Collection,
+  day: Day,
+  rules: Rules,
+) -> Bool {
+  opaque
+
+  meters = [feeder.head] + feeder.downstream
+  (every meter in meters { has_every_gap(list, meter, collected, day, rules) })
+    and every listed in list {
+      meters.has(listed.meter) and any gap: Gap { stands_for(listed, gap, collected, day, rules) }
+    }
+}
+
 pub fn write(feeders: [Feeder], collected: Collection, day: Day, rules: Rules) -> Documents {
   claim result.report.feeders.size == feeders.size
   claim every n, feeder in feeders {
@@ -123,6 +171,10 @@ pub fn write(feeders: [Feeder], collected: Collection, day: Day, rules: Rules) -
   // No feeder is accused of a loss on an estimate, or on another feeder's readings.
   claim every n, feeder in feeders {
     are_real(result.report.feeders[n].losses, feeder, collected, day)
+  }
+
+  claim every n, feeder in feeders {
+    marks_gaps(result.report.feeders[n].gaps, feeder, collected, day, rules)
   }
 
   var rows = csv.Writer.for_programs(','), feeder_reports = List<FeederReport>()
@@ -164,6 +216,7 @@ fn report_on(
   proved require intervals == own_intervals(feeder, collected, day, rules)
   claim is_report_on(result, feeder, collected, day, rules)
   claim are_real(result.losses, feeder, collected, day)
+  claim marks_gaps(result.gaps, feeder, collected, day, rules)
 
   prove every at, interval in intervals {
     if interval.status is :loss {
@@ -178,7 +231,7 @@ fn report_on(
     intervals: counts_of(intervals),
     totals: balance.totals_of(intervals),
     losses: losses_in(intervals, day),
-    gaps: feeder.meters().flat_map(meter => gaps_of(meter, collected, day, rules)),
+    gaps: gaps_in(feeder, collected, day, rules),
   }
 }
 
@@ -221,7 +274,18 @@ fn losses_in(intervals: [Interval], day: Day) -> List<Loss> {
   losses
 }
 
+fn gaps_in(feeder: Feeder, collected: Collection, day: Day, rules: Rules) -> List<MeterGap> {
+  claim marks_gaps(result, feeder, collected, day, rules)
+
+  feeder.meters().flat_map(meter => gaps_of(meter, collected, day, rules))
+}
+
 fn gaps_of(meter: Meter, collected: Collection, day: Day, rules: Rules) -> List<MeterGap> {
+  claim has_every_gap(result, meter, collected, day, rules)
+  claim every listed in result {
+    listed.meter == meter and any gap: Gap { stands_for(listed, gap, collected, day, rules) }
+  }
+
   gaps.find_all(collected.readings_of(meter), day.size, rules.max_gap).map(gap => MeterGap {
     meter,
     from: day.start_of(gap.first),
