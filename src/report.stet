@@ -162,6 +162,34 @@ pub spec fn marks_gaps(
     }
 }
 
+// What each of `columns` holds. The energies are blank where there's no balance.
+spec fn cells_for(feeder: Feeder, start: Moment, interval: Interval) -> List<Text> {
+  [
+    feeder.name,
+    "{start}",
+    interval.status.name,
+    if interval.balance is some(sums) { "{sums.head_wh}" } else { "" },
+    if interval.balance is some(sums) { "{sums.downstream_wh}" } else { "" },
+    if interval.balance is some(sums) { "{sums.balance_wh}" } else { "" },
+    "{interval.interpolated_meters}",
+    "{interval.missing_meters}",
+  ]
+}
+
+spec fn csv_line(cells: [Text]) -> [u8] { csv.format_row(cells, cells.size, ',') + "\r\n" }
+
+spec fn feeder_lines(feeder: Feeder, intervals: [Interval], day: Day) -> [u8] {
+  range_list(0, intervals.size)
+    .flat_map(at => csv_line(cells_for(feeder, day.start_of(at), intervals[at])))
+}
+
+// The CSV has its header, and then a line for each interval of each feeder, in order.
+pub spec fn all_lines(feeders: [Feeder], collected: Collection, day: Day, rules: Rules) -> [u8] {
+  csv_line(columns) + feeders.flat_map(
+    feeder => feeder_lines(feeder, own_intervals(feeder, collected, day, rules), day)
+  )
+}
+
 pub fn write(feeders: [Feeder], collected: Collection, day: Day, rules: Rules) -> Documents {
   claim result.report.feeders.size == feeders.size
   claim every n, feeder in feeders {
@@ -177,11 +205,16 @@ pub fn write(feeders: [Feeder], collected: Collection, day: Day, rules: Rules) -
     marks_gaps(result.report.feeders[n].gaps, feeder, collected, day, rules)
   }
 
+  claim result.intervals_csv == all_lines(feeders, collected, day, rules)
+
   var rows = csv.Writer.for_programs(','), feeder_reports = List<FeederReport>()
   rows.write_row(columns)
-  for feeder in feeders {
+  for done, feeder in feeders {
+    invariant is_plain(rows)
+    invariant rows.pending_text() == all_lines(feeders[..done], collected, day, rules)
+
     intervals = intervals_of(feeder, collected, day, rules)
-    for at, interval in intervals { rows.write_row(csv_row(feeder, day.start_of(at), interval)) }
+    write_rows(edit rows, feeder, intervals, day)
     feeder_reports.push(report_on(feeder, intervals, collected, day, rules))
   }
 
@@ -235,7 +268,28 @@ fn report_on(
   }
 }
 
+spec fn is_plain(rows: csv.Writer) -> Bool {
+  not rows.escapes_formulas() and rows.separator_byte() == ',' and rows.row_ending() == :crlf
+}
+
+fn write_rows(edit rows: csv.Writer, feeder: Feeder, intervals: [Interval], day: Day) {
+  proved require is_plain(rows)
+  claim is_plain(rows)
+  claim rows.pending_text() == (old rows).pending_text() + feeder_lines(feeder, intervals, day)
+
+  for at, interval in intervals {
+    invariant is_plain(rows)
+    invariant rows.pending_text()
+      == (old rows).pending_text() + range_list(0, at)
+        .flat_map(i => csv_line(cells_for(feeder, day.start_of(i), intervals[i])))
+
+    rows.write_row(csv_row(feeder, day.start_of(at), interval))
+  }
+}
+
 fn csv_row(feeder: Feeder, start: Moment, interval: Interval) -> List<Text> {
+  claim result == cells_for(feeder, start, interval)
+
   var cells: List<Text> = [feeder.name, "{start}", interval.status.name]
   cells.append(match interval.balance {
     some(sums) => ["{sums.head_wh}", "{sums.downstream_wh}", "{sums.balance_wh}"]
