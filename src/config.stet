@@ -18,6 +18,24 @@ pub type Config {
   pub readonly gateways: List<Gateway>,
   pub readonly feeders: List<Feeder>,
 }
+  // No gateway's file can take another's place.
+  claim have_own_names(@gateways)
+  claim every feeder in @feeders { is_well_formed(feeder, @gateways) }
+
+pub spec fn have_own_names(gateways: [Gateway]) -> Bool {
+  every later, gateway in gateways {
+    every earlier in 0..later { gateways[earlier].name != gateway.name }
+  }
+}
+
+// Whether each of a feeder's meters is at one of the gateways, and none is counted twice.
+spec fn is_well_formed(feeder: Feeder, gateways: [Gateway]) -> Bool {
+  meters = [feeder.head] + feeder.downstream
+  every later, meter in meters {
+    (any gateway in gateways { gateway.name == meter.gateway })
+      and every earlier in 0..later { meters[earlier] != meter }
+  }
+}
 
 // How often a server is tried, and how long it has to answer each time.
 pub data Patience { attempts: Attempts, timeout: Wait }
@@ -79,7 +97,7 @@ pub fn read(path: Path) -> Config fails Mistake {
   })
 
   check_gateways(gateways)
-  check_feeders(file.feeders, Set.of(gateways.map(gateway => gateway.name)))
+  check_feeders(file.feeders, gateways)
   Config {
     reporting_server: site_at(file.report_url)
       else fail Mistake { message: "report_url is a bad url" },
@@ -97,6 +115,8 @@ fn site_at(url: system.Setting) -> web.Site? {
 }
 
 fn check_gateways(gateways: [Gateway]) {
+  claim if succeeds { have_own_names(gateways) }
+
   if first_repeat(gateways.map(gateway => gateway.name)) is some(name) {
     fail Mistake { message: "two gateways are called {name}" }
   }
@@ -119,7 +139,12 @@ fn plain_address(site: web.Site) -> Text? {
   "{scheme}://{host}:{port}{path.percent_decode() else path}"
 }
 
-fn check_feeders(feeders: [Feeder], gateway_names: Set<Name>) {
+fn check_feeders(feeders: [Feeder], gateways: [Gateway]) {
+  claim if succeeds {
+    every feeder in feeders { is_well_formed(feeder, gateways) }
+  }
+
+  gateway_names = Set.of(gateways.map(gateway => gateway.name))
   if first_repeat(feeders.map(feeder => feeder.name)) is some(name) {
     fail Mistake { message: "two feeders are called {name}" }
   }
@@ -137,6 +162,10 @@ fn check_feeders(feeders: [Feeder], gateway_names: Set<Name>) {
 }
 
 fn first_repeat<T: Key + Copy + Owned>(items: [T]) -> T? {
+  claim (result is none) == every later, item in items {
+    every earlier in 0..later { items[earlier] != item }
+  }
+
   var seen = Set<T>()
   for item in items {
     if not seen.add(item) { return item }
