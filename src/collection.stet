@@ -19,7 +19,7 @@ pub type GatewayStatus = fetched | unreachable | unreadable
 
 // `downloads` has the outcome for each of `asked`, in the same order.
 pub fn Collection.of(asked: [Gateway], downloads: [Download], window: Window) -> Collection {
-  proved require downloads.size == asked.size
+  proved require downloads.size == asked.size and config.have_own_names(asked)
 
   // Every gateway is named, and is marked unreachable exactly when its file didn't come.
   claim result.gateways.size == asked.size
@@ -27,6 +27,9 @@ pub fn Collection.of(asked: [Gateway], downloads: [Download], window: Window) ->
     report.name == asked[at].name
       and (report.status is :unreachable) == (downloads[at] is :unreachable(_))
   }
+
+  // Each gateway's readings are those in its own file.
+  claim every at, gateway in asked { result.has_file(gateway.name, downloads[at], window) }
 
   var reports = List<GatewayReport>(), files = Map<Text, MeterFile>()
   for at, gateway in asked {
@@ -38,9 +41,24 @@ pub fn Collection.of(asked: [Gateway], downloads: [Download], window: Window) ->
   Collection { gateways: reports, files }
 }
 
+// Whether the readings kept for the gateway called `name` are those in `download`.
+pub spec fn Collection.has_file(self, name: Text, download: Download, window: Window) -> Bool {
+  @files.get(name) is some(file) and is_read_from(file, download, window)
+}
+
+spec fn is_read_from(file: MeterFile, download: Download, window: Window) -> Bool {
+  if download is :file(contents, may_be_cut_off)
+      and meter_file.read(contents, window, may_be_cut_off) returns sent {
+    identical(file, sent)
+  } else {
+    file.meters.is_empty()
+  }
+}
+
 fn open(name: Str, download: Download, window: Window) -> (GatewayReport, MeterFile) {
   claim result.0.name == name
   claim (result.0.status is :unreachable) == (download is :unreachable(_))
+  claim is_read_from(result.1, download, window)
 
   match download {
     :unreachable(reason) => without_file(name, :unreachable, reason)

@@ -16,6 +16,11 @@ pub type Download = file(contents: List<u8>, may_be_cut_off: Bool) | unreachable
 pub fn fetch_all(gateways: [Gateway], window: Window, patience: Patience) -> List<Download> {
   claim result.size == gateways.size
   claim every gateway in gateways { fetch(gateway: gateway) returned _ }
+  claim every at, gateway in gateways {
+    any fetch(asked, period, _) returned download {
+      asked == gateway and period == window and download == result[at]
+    }
+  }
 
   tasks.map(gateways, max_tasks: max_gateways_at_once, gateway => fetch(gateway, window, patience))
 }
@@ -24,6 +29,15 @@ pub fn fetch(gateway: Gateway, window: Window, patience: Patience) -> Download {
   // No gateway is marked unreachable without a call, or if the call brought its file.
   claim any web.Client.send(_, _, _) returned sent {
     (result is :file(_, _)) == (sent is :response(response) and response.status == 200)
+  }
+
+  // A file is what that gateway's own address sent, and one call makes all of its attempts.
+  claim web.Client.send.calls.size == 1
+  claim before web.Client.send(client, _, _) { client.site == gateway.site }
+  claim every web.Client.send(_, _, _) returned sent {
+    if sent is :response(response) and result is :file(contents, may_be_cut_off) {
+      contents == response.body and may_be_cut_off == response.maybe_truncated
+    }
   }
 
   from = window.day.start_of(window.first())
