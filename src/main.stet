@@ -45,6 +45,35 @@ fn reconcile(setup: Config, day: Day) -> Report {
       and every at, gateway in setup.gateways { documents.report.gateways[at].name == gateway.name }
   }
 
+  // What's uploaded is worked out from the files that this run fetched, each from its own gateway.
+  // Each was asked for enough of the next and last days to measure a gap that crosses midnight.
+  claim before reporting_server.upload(_, _, documents) {
+    any Collection.of(_, _, _) returned collected {
+      documents.are_true_to(setup.feeders, collected, day, setup.rules)
+        and (every n, feeder in setup.feeders {
+          report.are_real(documents.report.feeders[n].losses, feeder, collected, day)
+        })
+        and every at, gateway in setup.gateways {
+          any gateways.fetch(asked, window, _) returned download {
+            asked == gateway
+              and window.day == day
+              and window.margin >= setup.rules.max_gap
+              and collected.has_file(gateway.name, download, window)
+              and (documents.report.gateways[at].status is :unreachable)
+                == (download is :unreachable(_))
+          }
+        }
+    }
+  }
+
+  // It's uploaded once, to the config's server, and the summary is of that report.
+  claim reporting_server.upload.calls.size <= 1
+  claim if succeeds {
+    any reporting_server.upload(server, _, documents) returned _ {
+      server == setup.reporting_server and documents.report == result
+    }
+  }
+
   window = Window { day, margin: u8(setup.rules.max_gap) }
   downloads = gateways.fetch_all(setup.gateways, window, setup.patience)
   collected = Collection.of(setup.gateways, downloads, window)

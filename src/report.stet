@@ -40,21 +40,12 @@ const columns: List<Text> = [
 ]
 
 pub fn write(feeders: [Feeder], collected: Collection, day: Day, rules: Rules) -> Documents {
-  claim result.report.feeders.size == feeders.size
-  claim every n, feeder in feeders {
-    is_report_on(result.report.feeders[n], feeder, collected, day, rules)
-  }
+  claim result.are_true_to(feeders, collected, day, rules)
 
   // No feeder is accused of a loss on an estimate, or on another feeder's readings.
   claim every n, feeder in feeders {
     are_real(result.report.feeders[n].losses, feeder, collected, day)
   }
-
-  claim every n, feeder in feeders {
-    marks_gaps(result.report.feeders[n].gaps, feeder, collected, day, rules)
-  }
-
-  claim result.intervals_csv == all_lines(feeders, collected, day, rules)
 
   var rows = csv.Writer.for_programs(','), feeder_reports = List<FeederReport>()
   rows.write_row(columns)

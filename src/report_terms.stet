@@ -1,10 +1,31 @@
 // The terms in which claims say what the report and the CSV hold. None of this runs.
 part of report
 
+// Whether the report and the CSV say just what `collected` shows of these feeders on this day.
+pub spec fn Documents.are_true_to(
+  self,
+  feeders: [Feeder],
+  collected: Collection,
+  day: Day,
+  rules: Rules,
+) -> Bool {
+  @report.date == day.date
+    and (@report.from, @report.to) == (day.start_of(0), day.start_of(day.size))
+    and @report.max_gap_intervals == rules.max_gap
+    and @report.loss_threshold_wh == rules.loss_threshold_wh
+    and @report.gateways == collected.gateways
+    and @report.feeders.size == feeders.size
+    and @intervals_csv == all_lines(feeders, collected, day, rules)
+    and every n, feeder in feeders {
+      is_report_on(@report.feeders[n], feeder, collected, day, rules)
+        and marks_gaps(@report.feeders[n].gaps, feeder, collected, day, rules)
+    }
+}
+
 // ## Intervals and losses
 
 // A feeder's intervals, worked out from the readings of its own meters.
-pub spec fn own_intervals(
+spec fn own_intervals(
   feeder: Feeder,
   collected: Collection,
   day: Day,
@@ -32,7 +53,7 @@ spec fn has_losses(losses: [Loss], intervals: [Interval], day: Day) -> Bool {
 }
 
 // Whether `report` has the counts, totals and losses of the feeder's own intervals.
-pub spec fn is_report_on(
+spec fn is_report_on(
   report: FeederReport,
   feeder: Feeder,
   collected: Collection,
@@ -50,7 +71,7 @@ pub spec fn is_report_on(
 
 // Whether every one of the feeder's meters has a real reading in the interval `at`, and by those
 // readings `lost_wh` more went in than was used.
-pub spec fn is_real_loss(lost_wh: Int, at: Int, feeder: Feeder, collected: Collection) -> Bool {
+spec fn is_real_loss(lost_wh: Int, at: Int, feeder: Feeder, collected: Collection) -> Bool {
   collected.own_readings(feeder.head).get(at) is some(head_wh)
     and (every meter in feeder.downstream { collected.own_readings(meter).has(at) })
     and lost_wh
@@ -116,7 +137,7 @@ spec fn has_every_gap(
 }
 
 // Whether `list` has every gap of the feeder's meters, and nothing else.
-pub spec fn marks_gaps(
+spec fn marks_gaps(
   list: [MeterGap],
   feeder: Feeder,
   collected: Collection,
@@ -156,7 +177,7 @@ spec fn feeder_lines(feeder: Feeder, intervals: [Interval], day: Day) -> [u8] {
 }
 
 // The CSV has its header, and then a line for each interval of each feeder, in order.
-pub spec fn all_lines(feeders: [Feeder], collected: Collection, day: Day, rules: Rules) -> [u8] {
+spec fn all_lines(feeders: [Feeder], collected: Collection, day: Day, rules: Rules) -> [u8] {
   csv_line(columns) + feeders.flat_map(
     feeder => feeder_lines(feeder, own_intervals(feeder, collected, day, rules), day)
   )

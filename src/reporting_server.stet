@@ -6,7 +6,39 @@ import web
 import ./config { Patience }
 import ./report { Documents }
 
+spec fn has_documents(parts: [multipart.Part], documents: Documents) -> Bool {
+  parts
+      is [:field("date", date), :file("report", _, _, report), :file("intervals", _, _, intervals)]
+    and date == "{documents.report.date}"
+    and json.spells(report, documents.report)
+    and intervals == documents.intervals_csv
+}
+
 pub fn upload(site: web.Site, patience: Patience, documents: Documents) {
+  // One call makes every attempt, so they share a key. It only succeeds if the server accepted one.
+  claim web.Client.request.calls.size <= 1
+  claim if succeeds { web.Client.request returned _ }
+
+  // What's posted is a form of these documents, and it goes to this site.
+  claim before web.Client.request(client, _, post) {
+    client.site == site and post.method == "POST" and any multipart.encode(parts) returned form {
+      has_documents(parts, documents)
+        and post.body is :bytes(content_type, body)
+        and content_type == form.content_type
+        and body == form.body
+    }
+  }
+
+  // Its key is made of random bytes that were drawn for this upload.
+  claim before web.Client.request(_, _, post) {
+    any Random.bytes(_) returned drawn {
+      drawn.size >= 16
+        and post.headers is [(name, key)]
+        and name == "idempotency-key"
+        and key == "{uuid.v4(drawn)}"
+    }
+  }
+
   date = "{documents.report.date}"
   form = multipart.encode([
     :field("date", date),
