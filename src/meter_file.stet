@@ -11,6 +11,9 @@ pub type MeterFile {
   // The intervals that a meter has a bad row for. None of its rows there can be trusted.
   doubted: Set<(Text, Int)> = Set(),
 }
+  claim every (meter, at) in @doubted { @reading(meter, at) is none }
+
+spec fn MeterFile.reading(self, meter: Text, at: Int) -> Int? { (try @meters.get(meter)).get(at) }
 
 pub fn MeterFile.empty() -> MeterFile { MeterFile {} }
 
@@ -74,6 +77,24 @@ fn row_of(rows: csv.LineReader) -> Row {
 }
 
 fn MeterFile.add(edit self, row: Row, window: Window) {
+  // A reading only comes from a row that names its meter, the very start of its interval and its
+  // value. No row changes a reading to another value.
+  claim every meter: Text, at: Int {
+    if @reading(meter, at) is some(wh) and (old self).reading(meter, at) != some(wh) {
+      (old self).reading(meter, at) is none
+        and meter == row.meter
+        and time.parse(row.start) == some(window.day.start_of(at))
+        and row.wh.to_int() == some(wh)
+    }
+  }
+
+  // A row costs no other meter a reading, and a doubt is never forgotten.
+  claim every meter: Text, at: Int {
+    meter == row.meter or @reading(meter, at) == (old self).reading(meter, at)
+  }
+
+  claim every place in old @doubted { @doubted.has(place) }
+
   start = time.parse(row.start) else fail RowProblem.bad_start
   at = window.day.interval_containing(start)
   if at < window.first() or at >= window.end() or row.wh.is_empty() { return }

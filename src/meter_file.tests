@@ -87,6 +87,13 @@ test "a file without the header is refused" {
   expect read_text(text) fails NoHeader {}
 }
 
+test "a file that lacks one column, or may be cut off in its header, is refused" {
+  expect read_text(
+    each("start,wh\nb,1\n", "meter,wh\na,1\n", "meter,start\na,b\n")
+  ) fails NoHeader {}
+  expect read_text("meter,start,wh", may_be_cut_off: true) fails NoHeader {}
+}
+
 test "a damaged row costs no other meter its readings" (junk: List<u8>) {
   other = "m".repeat(junk.size + 1)  // This is too long for the junk to name.
   text = concat(["meter,start,wh\n", junk, "\n{other},2027-01-06T00:00:00Z,5\n"])
@@ -96,4 +103,37 @@ test "a damaged row costs no other meter its readings" (junk: List<u8>) {
 test "a damaged row casts doubt on its own meter's reading in that interval" {
   file = read_rows(["a,2027-01-06T00:00:00Z,\u{0}", "a,2027-01-06T00:00:00Z,5"])
   expect file.of("a") == [] and file.first_rejection == Rejection { line: 2, problem: :bad_energy }
+}
+
+// ## A model, written from NOTES.md
+
+// With so few meters, times and values, rows often repeat or disagree.
+type Few = Int where 0 <= it <= 1
+type Value = whole(Few) | blank | fraction
+data DrawnRow { meter: Few, at: Few, is_late: Bool, value: Value }
+
+fn DrawnRow.line(self) -> Text {
+  start = sample_day().start_of(@at) + if @is_late { 1s } else { 0s }
+  wh = match @value {
+    :whole(number) => "{number}"
+    :blank => ""
+    :fraction => "0.5"
+  }
+
+  "M{@meter},{start},{wh}"
+}
+
+// There's a reading if the rows that aren't blank are all on time, and all give one whole number.
+fn model_reading(rows: [DrawnRow], meter: Int, at: Int) -> Int? {
+  said = rows.filter(row => row.meter == meter and row.at == at and row.value is not :blank)
+  :whole(wh) = (try said.first()).value else return none
+  if said.all(row => not row.is_late and row.value == :whole(wh)) { wh } else { none }
+}
+
+test "a file's readings match the model's, whatever the order of its rows" (rows: List<DrawnRow>) {
+  file = read_rows([rows.map(row => row.line()).join("\n")])
+  for meter in 0..2 {
+    expect file.of("M{meter}")
+      == [0, 1].filter_map(at => model_reading(rows, meter, at).map(wh => (at, wh)))
+  }
 }
