@@ -21,7 +21,14 @@ pub fn Day.of(date: time.Date, local: zone.Zone) -> Day? {
 }
 
 // Intervals count from 0 at midnight, and go on into the days before and after.
-pub fn Day.start_of(self, interval: Int) -> Moment { @start + interval_length * interval }
+pub fn Day.start_of(self, interval: Int) -> Moment {
+  // They're 15 minutes apart, as far as a Moment reaches.
+  claim if result.micros().abs() < 1 << 59 and -100_000 <= interval <= 100_000 {
+    result.micros() == @start.micros() + interval * 900_000_000
+  }
+
+  @start + interval_length * interval
+}
 
 pub fn Day.interval_containing(self, moment: Moment) -> Int {
   (moment - @start).micros().floor_div(interval_length.micros())
