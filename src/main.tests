@@ -63,6 +63,7 @@ fn upload_in(request: PeerRequest) -> Upload {
   date = form.fields.get("date") else panic("an upload has a date")
   expect form.files.map(file => (file.header.field_name, file.header.client_file_name))
     == [("report", "report-{date}.json"), ("intervals", "intervals-{date}.csv")]
+  expect form.files.map(file => file.header.client_content_type) == ["application/json", "text/csv"]
   Upload {
     date,
     report: form.files[0].content.utf8_lossy(),
@@ -145,6 +146,17 @@ test "the config's threshold and gap limit are used" {
     edit_config(`: 2,`, `: 1, "loss_threshold_wh": 7,`)
     expect run_command("config.json").stdout.contains("0 estimated, 2 incomplete")
     expect last_upload().loss_rows() == [elm_loss]
+  })
+}
+
+test "by default the day is UTC's, in summer too, and 1 Wh is a loss that no surplus offsets" {
+  rows = "meter,start,wh\nM1,2026-07-01T00:00:00Z,199\nM1,2026-07-01T00:15:00Z,900\n"
+  with_tool(() => {
+    set_peer_behavior("south", Behavior { body: rows })
+    run = run_command("config.json --date 2026-07-01")
+    expect run.stdout.contains("feeder oak: 1 Wh lost in 1 interval, 0 estimated, 94 incomplete")
+    expect last_upload().loss_rows().last() == "oak,2026-07-01T00:00:00.000Z,loss,200,199,1,0,0"
+    expect "{last_upload().decoded().from}" == "2026-07-01T00:00:00.000Z"
   })
 }
 
@@ -240,6 +252,17 @@ test "an upload is tried again after a status that may pass, and after no other"
   })
 }
 
+test "the upload gets the config's timeout and attempts" {
+  (delay, exit_code, posts) = each((99s, 0, 1), (101s, 4, 2))
+  with_tool(() => {
+    add_setting(`"timeout_seconds": 100, "attempts": 2`)
+    set_peer("reports", :slow(delay))
+    since = checkpoint()
+    expect run_command("config.json").exit_code == exit_code
+    expect since.outgoing_calls("POST").size == posts
+  })
+}
+
 test "the server keeps each night's report" {
   with_tool(() => {
     for _ in 0..3 {
@@ -320,22 +343,24 @@ test "a wrong command line exits with 2" {
   with_tool(() => { expect run_command(arguments).exit_code == 2 })
 }
 
-table ConfigMistake | from: Str                          | to: Str                         | message: Str {
-  long_gap          | `: 2,`                             | `: 97,`                         | "max_gap_intervals"
-  misspelled        | `: 2,`                             | `: 2, "loss_treshold_wh": 5,`   | "loss_treshold_wh"
-  threshold         | `: 2,`                             | `: 2, "loss_threshold_wh": -1,` | "loss_threshold_wh"
-  attempts          | `: 2,`                             | `: 2, "attempts": 0,`           | "attempts"
-  timeout           | `: 2,`                             | `: 2, "timeout_seconds": 0,`    | "must be above 0"
-  zone              | `: 2,`                             | `: 2, "time_zone": "Mars",`     | "no time zone called Mars"
-  report_url        | `_url": "http`                     | `_url": "ftp`                   | "report_url is a bad url"
-  gateway_url       | `"url": "http`                     | `"url": "ftp`                   | "gateway north has a bad url"
-  same_gateway      | `"name": "south"`                  | `"name": "north"`               | "two gateways are called north"
-  same_feeder       | `"oak"`                            | `"elm"`                         | "two feeders are called elm"
-  same_meter        | `"M2"`                             | `"M1"`                          | "feeder elm has meter M1 twice"
-  head_below        | `"M2"`                             | `"H1"`                          | "feeder elm has meter H1 twice"
-  spaced_id         | `"M2"`                             | `"M2 "`                         | "spaces around it"
-  no_gateway        | `"name": "south"`                  | `"name": "west"`                | "oak uses south, which isn't"
-  no_meters         | `{"gateway": "south", "id": "M1"}` | ""                              | "needs at least one meter"
+table ConfigMistake | from: Str                          | to: Str                          | message: Str {
+  long_gap          | `: 2,`                             | `: 97,`                          | "max_gap_intervals"
+  misspelled        | `: 2,`                             | `: 2, "loss_treshold_wh": 5,`    | "loss_treshold_wh"
+  threshold         | `: 2,`                             | `: 2, "loss_threshold_wh": -1,`  | "loss_threshold_wh"
+  attempts          | `: 2,`                             | `: 2, "attempts": 0,`            | "attempts"
+  timeout           | `: 2,`                             | `: 2, "timeout_seconds": 0,`     | "must be above 0"
+  long_timeout      | `: 2,`                             | `: 2, "timeout_seconds": 86401,` | "at most a day"
+  zone              | `: 2,`                             | `: 2, "time_zone": "Mars",`      | "no time zone called Mars"
+  report_url        | `_url": "http`                     | `_url": "ftp`                    | "report_url is a bad url"
+  gateway_url       | `"url": "http`                     | `"url": "ftp`                    | "gateway north has a bad url"
+  same_gateway      | `"name": "south"`                  | `"name": "north"`                | "two gateways are called north"
+  same_feeder       | `"oak"`                            | `"elm"`                          | "two feeders are called elm"
+  same_meter        | `"M2"`                             | `"M1"`                           | "feeder elm has meter M1 twice"
+  head_below        | `"M2"`                             | `"H1"`                           | "feeder elm has meter H1 twice"
+  spaced_id         | `"M2"`                             | `"M2 "`                          | "spaces around it"
+  blank_id          | `"M2"`                             | `""`                             | "can't be blank"
+  no_gateway        | `"name": "south"`                  | `"name": "west"`                 | "oak uses south, which isn't"
+  no_meters         | `{"gateway": "south", "id": "M1"}` | ""                               | "needs at least one meter"
 }
 
 test "a mistake in the config is named, and exits with 2" {

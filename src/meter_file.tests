@@ -16,7 +16,7 @@ test "rows may come in any order, and with any offset" {
   file = read_rows([
     "a,2027-01-06T00:30:00Z,-7",
     "b,2027-01-06T00:00:00Z,0",
-    "a, 2027-01-06T01:15:00+01:00 , 5",
+    " a , 2027-01-06T01:15:00+01:00 , 5",
   ])
   expect file.of("a") == [(1, 5), (2, -7)] and file.of("b") == [(0, 0)]
   expect file.rejected_rows == 0
