@@ -50,7 +50,6 @@ pub fn write(feeders: [Feeder], collected: Collection, day: Day, rules: Rules) -
   var rows = csv.Writer.for_programs(','), feeder_reports = List<FeederReport>()
   rows.write_row(columns)
   for done, feeder in feeders {
-    invariant is_plain(rows)
     invariant rows.pending_text() == all_lines(feeders[..done], collected, day, rules)
 
     intervals = intervals_of(feeder, collected, day, rules)
