@@ -23,9 +23,8 @@ pub fn Day.of(date: time.Date, local: zone.Zone) -> Day? {
 // Intervals count from 0 at midnight, and go on into the days before and after.
 pub fn Day.start_of(self, interval: Int) -> Moment {
   // They're 15 minutes apart, as far as a Moment reaches.
-  claim if result.micros().abs() < 1 << 59 and -100_000 <= interval <= 100_000 {
-    result.micros() == @start.micros() + interval * 900_000_000
-  }
+  spec micros = @start.micros() + interval * 900_000_000
+  claim if -(1 << 59) <= micros <= 1 << 59 { result.micros() == micros }
 
   @start + interval_length * interval
 }

@@ -46,7 +46,7 @@ fn reconcile(setup: Config, day: Day) -> Report {
   }
 
   // What's uploaded is worked out from the files that this run fetched, each from its own gateway.
-  // Each was asked for enough of the next and last days to measure a gap that crosses midnight.
+  // Each was asked for enough of the days on each side to measure a gap across midnight.
   claim before reporting_server.upload(_, _, documents) {
     any Collection.of(_, _, _) returned collected {
       documents.are_true_to(setup.feeders, collected, day, setup.rules)

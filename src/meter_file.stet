@@ -88,6 +88,17 @@ fn MeterFile.add(edit self, row: Row, window: Window) {
     }
   }
 
+  // A good row's reading is kept, unless another row has cast doubt on it or disagrees.
+  claim if time.parse(row.start) is some(moment) and row.wh.to_int() is some(value) {
+    at = window.day.interval_containing(moment)
+    if window.first() <= at < window.end()
+        and moment == window.day.start_of(at)
+        and not (old @doubted).has((row.meter, at)) {
+      earlier = (old self).reading(row.meter, at) else value
+      @reading(row.meter, at) == if earlier == value { some(value) } else { none }
+    }
+  }
+
   // A row costs no other meter a reading, and a doubt is never forgotten.
   claim every meter: Text, at: Int {
     meter == row.meter or @reading(meter, at) == (old self).reading(meter, at)

@@ -7,10 +7,12 @@ import ./config { Patience }
 import ./report { Documents }
 
 spec fn has_documents(parts: [multipart.Part], documents: Documents) -> Bool {
-  parts
-      is [:field("date", date), :file("report", _, _, report), :file("intervals", _, _, intervals)]
+  [first, second, third] = parts else return false
+  first is :field("date", date)
     and date == "{documents.report.date}"
+    and second is :file("report", _, _, report)
     and json.spells(report, documents.report)
+    and third is :file("intervals", _, _, intervals)
     and intervals == documents.intervals_csv
 }
 
