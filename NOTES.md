@@ -18,6 +18,8 @@
 4. The report is uploaded only after every gateway's file has been fetched or marked unreachable.
 5. A gateway that doesn't answer is retried, and then named in the report.
 6. No gateway is polled faster than it tolerates.
+7. What's uploaded for a feeder is worked out from its own meters, each read from its own gateway.
+8. No run's report is dropped as a repeat of another run's.
 
 ## Other rules
 - A gap that crosses midnight is measured whole, but the report lists only the part inside the day.

@@ -71,18 +71,44 @@ The upload is one multipart POST to `report_url`, with an `Idempotency-Key` head
 ## What's proved, and what's only tested
 Proved, for any readings:
 - An interval is a loss exactly when the head and every downstream meter have a real reading there,
-  and the balance of those readings is above the threshold.
+  and the balance of those readings is above the threshold. Any other is `no_loss` if its readings
+  are all real, and only those two kinds go into a day's totals.
 - A gap is filled exactly when it has a reading on each side and is no longer than the limit. Each
   filled value lies between those two, within half a watt-hour of the line that joins them. A real
   reading is never changed.
 - An interval has a balance unless a meter is in an unfilled gap, and it's exactly the head's energy
   minus the downstream sum. Neither it nor a day's totals can overflow.
+- Each feeder's losses, counts and totals in the report are those of its own meters' intervals, and
+  no loss is left out. The CSV has one row for each of those intervals, in order, and no other.
+- The report lists every gap of a feeder's meters, and nothing that isn't one. Each is whole, as far
+  as it lies in the day, and is called filled exactly when it was.
+- A meter's readings are the ones read under its id from the file that its own gateway sent in this
+  run. If no file came, it has none.
 - The upload begins only after the fetch from every gateway has ended, with a file or as
-  unreachable, and the uploaded report names every gateway.
+  unreachable. The report names every gateway, and calls it unreachable exactly when no file came.
+- What's posted to the config's server is a form with that date, that report as JSON, and that CSV.
+  A run makes one upload, with its retries, under a key made of random bytes drawn for it.
+- A config that's accepted has no two gateways with one name, and no feeder with a meter twice or at
+  an unknown gateway.
+
+Where the proofs stop:
+- They begin at a file's rows. A row can only give a reading to the meter that it names, in the
+  interval that starts at its time, with its own value. A good one is kept unless another row casts
+  doubt on it, and two that disagree leave no reading. Splitting a file into rows, and which rows
+  count as bad, are only tested.
+- They end where the post is handed to the HTTP client, and don't say that an upload succeeds.
+- They take the config's values and the day as given, and assume the claims of Stet's own libraries.
 
 Only tested:
-- Reading the config and the meter files, and matching readings to meters and intervals.
-- Listing the gaps, and writing the results into the report and the CSV. The way from a file to the
-  CSV is compared with a plain model on generated readings.
-- Retries, pacing, the upload and the exit codes, against fake servers and simulated faults.
+- Reading the config, refusing two gateways at one address, and finding the day in a time zone.
+- Reading a meter file, which is compared with a plain model on generated rows. So is the whole way
+  from a file to the CSV. The count of rejected rows and the words for a problem have examples.
+- The path and the times that a gateway is asked for, the CSV's header and the JSON's field names.
+- That a feeder's list of gaps has none twice.
+- Retries, with every status from 201 to 599, and pacing, with generated faults and slow connections.
+- That each run's key is new and its retries share it, against a server that drops a repeated key.
+- The summary and the exit codes, against fake servers and simulated faults.
 - Size: a gateway with 60,000 meters takes about 5 seconds and 530 MB.
+
+Checked at run time: looking up a meter whose gateway wasn't polled stops the program, though the
+config's check leaves no such meter.
