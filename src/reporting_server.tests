@@ -1,0 +1,55 @@
+// These tests play the reporting server on simulated sockets.
+import client
+import error
+import fake_net
+import test_peers { Server, Step, response_steps, send, with_peers }
+import ./balance { Rules }
+import ./collection { Collection }
+import ./day { Window }
+import ./helpers { sample_day }
+import ./report
+
+with fake_net, Http = client.new_pool(quiet: true)
+
+type Outcome = uploaded | not_uploaded | perhaps_uploaded
+
+// The CSV is too large to wait in a socket's buffers.
+fn upload_large_report() -> Outcome {
+  day = sample_day()
+  collected = Collection.of([], [], Window { day, margin: 0 })
+  empty = report.write([], collected, day, Rules { max_gap: 0, loss_threshold_wh: 0 })
+  documents = Documents { ..empty, intervals_csv: "x".repeat(1 << 20) }
+  upload(web.site("http://reports:80"), Patience { attempts: 2, timeout: 10s }, documents) catch e {
+    return if e.had_no_effect() { :not_uploaded } else { :perhaps_uploaded }
+  }
+
+  :uploaded
+}
+
+test "a large report is uploaded to a server that reads all of it" {
+  run = with_peers(
+    1h,
+    [Server { port: 80 }],
+    [],
+    (_, received) => {
+      _ = test_peers.read_http_message(edit received) else return []
+      response_steps(0, 201, "")
+    },
+    () => upload_large_report(),
+  )
+  expect run.result == :uploaded
+}
+
+test "a server that says 200 without taking the whole report hasn't confirmed it" {
+  stop_reading = Step { action: :limit_reads(0, 1000) }
+  ending = each(Step { action: :close }, stop_reading)
+  steps = [stop_reading, send(5, "HTTP/1.1 200 OK\r\ncontent-length: 0\r\n\r\n"), ending]
+  run = with_peers(
+    1h,
+    [Server { port: 80 }],
+    [],
+    (event, _) => if event.kind is :opened { copy steps } else { [] },
+    () => upload_large_report(),
+  )
+  expect run.result == :perhaps_uploaded
+}
