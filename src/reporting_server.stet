@@ -17,9 +17,12 @@ spec fn has_documents(parts: [multipart.Part], documents: Documents) -> Bool {
 }
 
 pub fn upload(site: web.Site, patience: Patience, documents: Documents) {
-  // One call makes every attempt, so they share a key. It only succeeds if the server accepted one.
+  // One call makes every attempt, so they share a key.
   claim web.Client.request.calls.size <= 1
-  claim if succeeds { web.Client.request returned _ }
+
+  // It succeeds exactly when the server accepted the post, and wasn't seen to leave any of it
+  // unread.
+  claim succeeds == any web.Client.request(_, _, _) returned reply { not reply.upload_incomplete }
 
   // What's posted is a form of these documents, and it goes to this site.
   claim before web.Client.request(client, _, post) {

@@ -1,6 +1,5 @@
 // These tests play the reporting server on simulated sockets.
 import client
-import error
 import fake_net
 import test_peers { Server, Step, response_steps, send, with_peers }
 import ./balance { Rules }
