@@ -1,4 +1,5 @@
 // Uploads the report and the CSV as one multipart post.
+import error
 import json
 import multipart
 import uuid
@@ -60,5 +61,10 @@ pub fn upload(site: web.Site, patience: Patience, documents: Documents) {
     body: :bytes(form.content_type, form.body),
   }
 
-  _ = web.Client { site, timeout: patience.timeout, retry: patience.retry() }.request("/", post)
+  reply = web.Client { site, timeout: patience.timeout, retry: patience.retry() }.request("/", post)
+
+  // The client takes any 2xx as success, even from a server that stopped reading.
+  if reply.upload_incomplete {
+    fail error.outcome_unknown("it answered without taking the whole report", :gone, :peer)
+  }
 }
