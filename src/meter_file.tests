@@ -69,6 +69,19 @@ test "a meter that reports every five minutes doesn't pass a third of its energy
   expect read_rows(rows).of("a") == [] and read_rows(rows.reversed()).of("a") == []
 }
 
+test "a row off the quarter hour casts doubt even if it's blank" {
+  file =
+    read_rows(["a,2027-01-06T00:00:00Z,5", "a,2027-01-06T00:05:00Z,", "a,2027-01-06T00:10:00Z,"])
+  expect file.of("a") == [] and file.rejected_rows == 2
+}
+
+test "a reading isn't trusted because the row that disputes it is broken or cut off" {
+  ending = each("1,500\n", "\"1500\n", "15")
+  text = "meter,start,wh\na,2027-01-06T00:00:00Z,5\na,2027-01-06T00:00:00Z,{ending}"
+  file = read_text(text, may_be_cut_off: true)
+  expect file.of("a") == [] and file.rejected_rows == 1
+}
+
 test "wherever a file is cut off, no reading is changed" {
   text = "meter,start,wh\na,2027-01-06T00:00:00Z,1200\na,2027-01-06T00:15:00Z,1200\n"
   file = read_text(text.bytes[..each(15..=text.size)], may_be_cut_off: true)
