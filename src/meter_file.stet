@@ -99,6 +99,18 @@ fn MeterFile.add(edit self, row: Row, window: Window) {
     }
   }
 
+  // A row casts doubt on the interval that its time is in, unless it's on time and either is blank
+  // or has a whole number that no other row disputes.
+  claim if time.parse(row.start) is some(moment) {
+    at = window.day.interval_containing(moment)
+    earlier = (old self).reading(row.meter, at)
+    is_good = moment == window.day.start_of(at)
+      and (row.wh.is_empty() or (row.wh.to_int() is some(value) and value == (earlier else value)))
+    if window.first() <= at < window.end() {
+      @doubted.has((row.meter, at)) == (not is_good or (old @doubted).has((row.meter, at)))
+    }
+  }
+
   // A row costs no other meter a reading, and a doubt is never forgotten.
   claim every meter: Text, at: Int {
     meter == row.meter or @reading(meter, at) == (old self).reading(meter, at)

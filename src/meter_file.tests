@@ -122,31 +122,51 @@ test "a damaged row casts doubt on its own meter's reading in that interval" {
 
 // With so few meters, times and values, rows often repeat or disagree.
 type Few = Int where 0 <= it <= 1
-type Value = whole(Few) | blank | fraction
+type Value = whole(Few) | blank | damaged(Damage)
 data DrawnRow { meter: Few, at: Few, is_late: Bool, value: Value }
 
-fn DrawnRow.line(self) -> Text {
-  start = sample_day().start_of(@at) + if @is_late { 1s } else { 0s }
-  wh = match @value {
-    :whole(number) => "{number}"
-    :blank => ""
-    :fraction => "0.5"
-  }
-
-  "M{@meter},{start},{wh}"
+table Damage   | cell: [u8] {
+  fraction     | "0.5"
+  extra_cell   | "1,500"
+  open_quote   | "\"1"
+  stray_quote  | "1\""
+  stray_return | "1\r5"
+  not_utf8     | [0x31, 0xa0, 0x35]
 }
 
-// There's a reading if the rows that aren't blank are all on time, and all give one whole number.
-fn model_reading(rows: [DrawnRow], meter: Int, at: Int) -> Int? {
-  said = rows.filter(row => row.meter == meter and row.at == at and row.value is not :blank)
+fn DrawnRow.line(self) -> List<u8> {
+  start = sample_day().start_of(@at) + if @is_late { 1s } else { 0s }
+  wh = match @value {
+    :whole(number) => concat(["{number}"])
+    :blank => concat([""])
+    :damaged(damage) => concat([damage.cell])
+  }
+
+  concat(["M{@meter},{start},", wh])
+}
+
+// A row that's on time and blank says nothing. There's a reading if the others are all on time and
+// all give one whole number, and the row that was cut off is about some other reading.
+fn model_reading(rows: [DrawnRow], cut_off: DrawnRow?, meter: Int, at: Int) -> Int? {
+  if cut_off is some(row) and row.meter == meter and row.at == at { return none }
+  said = rows
+    .filter(row => row.meter == meter and row.at == at)
+    .filter(row => row.is_late or row.value is not :blank)
   :whole(wh) = (try said.first()).value else return none
   if said.all(row => not row.is_late and row.value == :whole(wh)) { wh } else { none }
 }
 
-test "a file's readings match the model's, whatever the order of its rows" (rows: List<DrawnRow>) {
-  file = read_rows([rows.map(row => row.line()).join("\n")])
+test "a file's readings match the model's, whatever the order of its rows" (
+  rows: List<DrawnRow>,
+  cut_off: DrawnRow?,
+) {
+  var text = concat(["meter,start,wh\n"])
+  for row in rows { text.append(concat([row.line(), "\n"])) }
+  if cut_off is some(row) { text.append(row.line()) }
+
+  file = read_text(text, may_be_cut_off: true)
   for meter in 0..2 {
     expect file.of("M{meter}")
-      == [0, 1].filter_map(at => model_reading(rows, meter, at).map(wh => (at, wh)))
+      == [0, 1].filter_map(at => model_reading(rows, cut_off, meter, at).map(wh => (at, wh)))
   }
 }
