@@ -31,8 +31,9 @@
   rows outside the requested time are ignored. A blank `wh` is no reading.
 - A bad row is left out and counted, the first is explained, and the exit code stays 0. If its
   meter and time can be read, that meter has no reading in that interval, whatever other rows say.
-  That covers a `wh` that isn't a 64-bit whole number, a time off the quarter hour, and two rows that
-  disagree. A row that's simply repeated counts once.
+  That covers a `wh` that isn't a 64-bit whole number, a time off the quarter hour, even with a blank
+  `wh`, and two rows that disagree. It also covers a line that isn't valid CSV or is cut off, whose
+  meter and time are looked for between its commas. A row that's simply repeated counts once.
 - If a file comes with no length and its last row has no line ending, that row is rejected, since
   it may have been cut off.
 - Silence, a broken connection and the statuses 408, 429, 500, 502, 503 and 504 are retried, after

@@ -39,3 +39,4 @@ pub data Window { day: Day, margin: u8 }
 
 pub fn Window.first(self) -> Int { -Int(@margin) }
 pub fn Window.end(self) -> Int { @day.size + @margin }
+pub fn Window.has(self, interval: Int) -> Bool { @first() <= interval < @end() }

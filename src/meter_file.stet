@@ -43,7 +43,10 @@ pub fn read(contents: [u8], window: Window, may_be_cut_off: Bool) -> MeterFile f
     if rows.is_mid_row() { outcome = rows.end() }
     match outcome {
       :need_input => {}
-      :invalid(_) => file.reject(line_number, :not_csv)
+      :invalid(_) => {
+        file.reject(line_number, :not_csv)
+        file.doubt_damaged(line, rows.names, window)
+      }
       :row => file.add(row_of(rows), window) catch RowProblem(problem) {
         file.reject(line_number, problem)
       }
@@ -51,7 +54,14 @@ pub fn read(contents: [u8], window: Window, may_be_cut_off: Bool) -> MeterFile f
   }
 
   if not ["meter", "start", "wh"].all(column => rows.names.has(column)) { fail NoHeader {} }
-  if not partial_line.is_empty() { file.reject(line_number, :cut_off) }
+  if not partial_line.is_empty() {
+    file.reject(line_number, :cut_off)
+
+    // The last cell may be just the beginning of some other id or time.
+    (whole_cells, _) = partial_line.cut_last(',')
+    file.doubt_damaged(whole_cells, rows.names, window)
+  }
+
   file
 }
 
@@ -120,12 +130,12 @@ fn MeterFile.add(edit self, row: Row, window: Window) {
 
   start = time.parse(row.start) else fail RowProblem.bad_start
   at = window.day.interval_containing(start)
-  if at < window.first() or at >= window.end() or row.wh.is_empty() { return }
+  is_on_interval = start == window.day.start_of(at)
+  if not window.has(at) or (is_on_interval and row.wh.is_empty()) { return }
 
   edit readings = @meters.get_or_insert(row.meter, Map())
-  wh = energy_of(row, start == window.day.start_of(at), readings.get(at)) catch problem {
-    _ = readings.swap_remove(at)
-    @doubted.add((row.meter, at))
+  wh = energy_of(row, is_on_interval, readings.get(at)) catch problem {
+    @doubt(row.meter, at)
     fail problem
   }
 
@@ -137,6 +147,30 @@ fn energy_of(row: Row, is_on_interval: Bool, earlier_wh: Int?) -> Int {
   wh = row.wh.to_int() else fail RowProblem.bad_energy
   if earlier_wh is some(earlier) and earlier != wh { fail RowProblem.conflict }
   wh
+}
+
+// A line that can't be taken as a row may still show which meter and interval it was about.
+fn MeterFile.doubt_damaged(edit self, line: [u8], columns: [Text], window: Window) {
+  meter = cell_between_commas(line, columns, "meter") else return
+  start = time.parse(cell_between_commas(line, columns, "start") else return) else return
+  at = window.day.interval_containing(start)
+  if window.has(at) { @doubt(meter, at) }
+}
+
+const padding = ascii_set("\" \t\r")
+
+// A damaged line's quotes can't be relied on, so every comma ends a cell.
+fn cell_between_commas(line: [u8], columns: [Text], column: Str) -> Str? {
+  for at, cell in line.split(',') {
+    if (try columns.get(at)) == column { return cell.trim_chars(padding).utf8() }
+  }
+
+  none
+}
+
+fn MeterFile.doubt(edit self, meter: Str, at: Int) {
+  if edit @meters.get(meter) is some(readings) { _ = readings.swap_remove(at) }
+  @doubted.add((meter, at))
 }
 
 fn MeterFile.reject(edit self, line: Int, problem: RowProblem) {

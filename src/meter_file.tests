@@ -82,6 +82,17 @@ test "a reading isn't trusted because the row that disputes it is broken or cut 
   expect file.of("a") == [] and file.rejected_rows == 1
 }
 
+test "a damaged line's meter and time are found by the header, in quotes or not" {
+  good = "start,wh,meter\r\n2027-01-06T00:00:00Z,5,a\r\n"
+  damaged = each("2027-01-06T00:00:00Z,1\",a", `"2027-01-06T00:00:00Z","15","a`)
+  expect read_text("{good}{damaged}\r\n").of("a") == []
+}
+
+test "an id that's cut off isn't taken for a shorter one" {
+  text = "start,wh,meter\n2027-01-06T00:00:00Z,5,M1\n2027-01-06T00:00:00Z,7,M12\n"
+  expect read_text(text.trim_suffix("2\n"), may_be_cut_off: true).of("M1") == [(0, 5)]
+}
+
 test "wherever a file is cut off, no reading is changed" {
   text = "meter,start,wh\na,2027-01-06T00:00:00Z,1200\na,2027-01-06T00:15:00Z,1200\n"
   file = read_text(text.bytes[..each(15..=text.size)], may_be_cut_off: true)
