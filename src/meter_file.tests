@@ -56,6 +56,12 @@ test "a bad row is counted, and the rows around it are kept" {
   expect file.first_rejection == Rejection { line: 3, problem: bad.problem }
 }
 
+test "a line of over a megabyte is counted, even if it has an open quote" {
+  file = read_rows(["a,\"{"x".repeat(1 << 20)}", "a,2027-01-06T00:30:00Z,3"])
+  expect file.of("a") == [(2, 3)]
+    and file.first_rejection == Rejection { line: 2, problem: :not_csv }
+}
+
 test "a repeated row counts once, and rows that disagree leave no reading" {
   five = "a,2027-01-06T00:00:00Z,5"
   expect read_rows([five, five]).of("a") == [(0, 5)]
