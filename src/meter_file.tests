@@ -187,3 +187,26 @@ test "a file's readings match the model's, whatever the order of its rows" (
       == [0, 1].filter_map(at => model_reading(rows, cut_off, meter, at).map(wh => (at, wh)))
   }
 }
+
+type FewRows = List<DrawnRow> where it.size <= 4
+
+// Each row is for a meter of its own, so none disagree. Padding makes a line too long to be a row.
+test "each line that isn't a good row is counted, and the first is named" (
+  rows: FewRows,
+  padded: Few?,
+) {
+  var text = concat(["meter,start,wh\n"]), bad_lines = List<Int>()
+  for number, row in rows {
+    is_padded = padded == number
+    text.append(concat([
+      "{number}",
+      row.line(),
+      " ".repeat(if is_padded { 1 << 20 } else { 0 }),
+      "\n",
+    ]))
+    if is_padded or row.is_late or row.value is :damaged(_) { bad_lines.push(number + 2) }
+  }
+
+  file = read_text(text)
+  expect file.rejected_rows == bad_lines.size and file.first_rejection?.line == bad_lines.first()
+}
