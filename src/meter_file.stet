@@ -40,7 +40,11 @@ pub fn read(contents: [u8], window: Window, may_be_cut_off: Bool) -> MeterFile f
     var outcome = rows.add_line(line.strip_suffix("\r") else line)
 
     // No cell has a line break, so a stray quote mustn't swallow the lines after it.
-    if rows.is_mid_row() { outcome = rows.end() }
+    if rows.is_mid_row() {
+      _ = rows.end()
+      outcome = :invalid(:unclosed_quote)
+    }
+
     match outcome {
       :need_input => {}
       :invalid(_) => {
