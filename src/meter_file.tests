@@ -27,6 +27,16 @@ test "columns are found by name, in a file from a spreadsheet" {
   expect file.of("a,1") == [(0, 5)] and file.rejected_rows == 0
 }
 
+test "other columns may share a name" {
+  expect read_text("meter,start,flag,wh,flag\na,2027-01-06T00:00:00Z,x,5,y").of("a") == [(0, 5)]
+}
+
+test "other columns may be in Latin-1" {
+  u_umlaut: [u8] = [0xfc]
+  file = read_text(concat(["meter,start,wh,site\na,2027-01-06T00:00:00Z,5,M", u_umlaut, "hle\n"]))
+  expect file.of("a") == [(0, 5)] and file.rejected_rows == 0
+}
+
 test "rows outside the window are ignored, and a blank is no reading" {
   file = read_rows([
     "a,2027-01-05T23:15:00Z,1",
