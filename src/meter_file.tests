@@ -220,3 +220,36 @@ test "each line that isn't a good row is counted, and the first is named" (
   file = read_text(text)
   expect file.rejected_rows == bad_lines.size and file.first_rejection?.line == bad_lines.first()
 }
+
+// A cell as any CSV writer would quote it. It has no line break, since a row is one line.
+fn quoted(cell: [u8]) -> List<u8> {
+  concat(["\"", cell.replace("\"", "\"\"").replace("\n", " "), "\""])
+}
+
+test "other columns change nothing, whatever their names, cells and places" (
+  name: List<u8>,
+  cell: List<u8>,
+  has_other: [Bool; 4],
+) {
+  lines = [
+    ["meter", "start", "wh"],
+    ["a", "2027-01-06T00:00:00Z", "5"],
+    ["a", "2027-01-06T00:15:00Z", "0.5"],
+  ]
+
+  var wide = List<u8>()
+  for number, line in lines {
+    var cells = line.map(text => quoted(text))
+    for at in reverse 0..4 {
+      if has_other[at] {
+        cells.insert(at, quoted(if number == 0 { concat(["x", name]) } else { cell }))
+      }
+    }
+
+    wide.append(concat([cells.join(","), "\n"]))
+  }
+
+  file = read_text(wide)
+  expect file.of("a") == [(0, 5)] and file.rejected_rows == 1
+  expect file.first_rejection == Rejection { line: 3, problem: :bad_energy }
+}
