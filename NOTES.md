@@ -29,6 +29,8 @@
   whole balance of each loss, and a negative balance doesn't offset it.
 - A file's rows and columns may come in any order. Other columns, meters that no feeder lists and
   rows outside the requested time are ignored. A blank `wh` is no reading.
+- A file is unreadable unless it has `meter`, `start` and `wh` once each, spelled just so. Those
+  cells are read as UTF-8. A row is one line, so a cell with a line break makes it a bad row.
 - A bad row is left out and counted, the first is explained, and the exit code stays 0. If its
   meter and time can be read, that meter has no reading in that interval, whatever other rows say.
   That covers a `wh` that isn't a 64-bit whole number, a time off the quarter hour, even with a blank

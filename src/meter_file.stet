@@ -33,11 +33,13 @@ pub data NoHeader {}
 // A bad row is counted and left out, so that one faulty meter doesn't cost a whole substation's
 // readings. `may_be_cut_off` says that nothing shows whether all of `contents` arrived.
 pub fn read(contents: [u8], window: Window, may_be_cut_off: Bool) -> MeterFile fails NoHeader {
-  var file = MeterFile.empty(), rows = csv.named_line_reader(','), line_number = 0
+  // The columns that aren't used may share a name, and may hold text that isn't UTF-8.
+  options = csv.Options { header_rules: csv.HeaderRules { duplicate_names: :first } }
+  var file = MeterFile.empty(), rows = csv.named_line_reader_with(options), line_number = 0
   (whole_lines, partial_line) = split_off_partial_line(contents, may_be_cut_off)
   for line in whole_lines.split('\n') {
     line_number += 1
-    var outcome = rows.add_line(line.strip_suffix("\r") else line)
+    var outcome = rows.add_line(text_of(line, rows.max_row_bytes))
 
     // No cell has a line break, so a stray quote mustn't swallow the lines after it.
     if rows.is_mid_row() {
@@ -57,7 +59,10 @@ pub fn read(contents: [u8], window: Window, may_be_cut_off: Bool) -> MeterFile f
     }
   }
 
-  if not ["meter", "start", "wh"].all(column => rows.names.has(column)) { fail NoHeader {} }
+  for column in ["meter", "start", "wh"] {
+    if rows.names.count(name => name == column) != 1 { fail NoHeader {} }
+  }
+
   if not partial_line.is_empty() {
     file.reject(line_number, :cut_off)
 
@@ -78,6 +83,11 @@ fn split_off_partial_line(contents: [u8], may_be_cut_off: Bool) -> ([u8], [u8]) 
   }
 
   (contents[..end], contents[end..])
+}
+
+// Of a line that's too long to be a row, this copies just enough to show that it is.
+fn text_of(line: [u8], max_row_bytes: Size) -> Text {
+  (line.strip_suffix("\r") else line).first_items(max_row_bytes + 1).utf8_lossy()
 }
 
 data Row { meter: Str, start: Str, wh: Str }
