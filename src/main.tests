@@ -228,6 +228,14 @@ test "the summary tells of a file that can't be read, and of rejected rows" {
   })
 }
 
+test "a faulty meter that no feeder lists doesn't hide the problem of one that's listed" {
+  with_tool(() => {
+    rows = "meter,start,wh\nX9,2027-02-28T00:00:00Z,0.5\nM1,noon,5\n"
+    set_peer_behavior("south", Behavior { body: rows })
+    expect run_command("config.json").stdout.contains("south: 1 row rejected (line 3: start isn't")
+  })
+}
+
 // ## The upload
 
 test "an upload that's refused exits with 3" {
