@@ -236,6 +236,41 @@ test "a faulty meter that no feeder lists doesn't hide the problem of one that's
   })
 }
 
+// H1 is listed, but only at the north gateway.
+table UnlistedId     | text: Str {
+  unknown            | "X9"
+  at_another_gateway | "H1"
+  blank              | ""
+}
+
+table AnyStart | text: Str {
+  on_time      | "2027-02-28T13:00:00Z"
+  late         | "2027-02-28T13:05:00Z"
+  unreadable   | "noon"
+}
+
+table AnyEnergy | text: Str {
+  one           | "1"
+  two           | "2"
+  fraction      | "0.5"
+  blank         | ""
+}
+
+test "rows of meters that no feeder lists change nothing that's uploaded or printed" (
+  others: List<(UnlistedId, AnyStart, AnyEnergy)>,
+) {
+  with_tool(() => {
+    var rows = "meter,start,wh\nM1,2027-02-28T13:00:00Z,200\n"
+    set_peer_behavior("south", Behavior { body: rows })
+    (run, upload) = (run_command("config.json"), last_upload())
+    expect upload.loss_rows() == [elm_loss, oak_loss]
+
+    for (id, start, wh) in others { rows.add("{id.text},{start.text},{wh.text}\n") }
+    set_peer_behavior("south", Behavior { body: rows })
+    expect run_command("config.json") == run and last_upload() == upload
+  })
+}
+
 // ## The upload
 
 test "an upload that's refused exits with 3" {
