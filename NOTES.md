@@ -35,7 +35,8 @@
   meter and time can be read, that meter has no reading in that interval, whatever other rows say.
   That covers a `wh` that isn't a 64-bit whole number, a time off the quarter hour, even with a blank
   `wh`, and two rows that disagree. It also covers a line that isn't valid CSV or is cut off, whose
-  meter and time are looked for between its commas. A row that's simply repeated counts once.
+  meter and time are looked for between its commas. Such a line is counted whichever meter it names.
+  A row that's simply repeated counts once.
 - If a file comes with no length and its last row has no line ending, that row is rejected, since
   it may have been cut off.
 - Silence, a broken connection and the statuses 408, 429, 500, 502, 503 and 504 are retried, after

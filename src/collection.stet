@@ -29,11 +29,11 @@ pub fn Collection.of(asked: [Gateway], downloads: [Download], window: Window) ->
   }
 
   // Each gateway's readings are those in its own file.
-  claim every at, gateway in asked { result.has_file(gateway.name, downloads[at], window) }
+  claim every at, gateway in asked { result.has_file(gateway, downloads[at], window) }
 
   var reports = List<GatewayReport>(), files = Map<Text, MeterFile>()
   for at, gateway in asked {
-    (report, file) = open(gateway.name, downloads[at], window)
+    (report, file) = open(gateway, downloads[at], window)
     reports.push(report)
     files[gateway.name] = file
   }
@@ -41,29 +41,42 @@ pub fn Collection.of(asked: [Gateway], downloads: [Download], window: Window) ->
   Collection { gateways: reports, files }
 }
 
-// Whether the readings kept for the gateway called `name` are those in `download`.
-pub spec fn Collection.has_file(self, name: Text, download: Download, window: Window) -> Bool {
-  @files.get(name) is some(file) and is_read_from(file, download, window)
+// Whether the readings kept for `gateway` are those in `download`.
+pub spec fn Collection.has_file(
+  self,
+  gateway: Gateway,
+  download: Download,
+  window: Window,
+) -> Bool {
+  @files.get(gateway.name) is some(file) and is_read_from(file, gateway, download, window)
 }
 
-spec fn is_read_from(file: MeterFile, download: Download, window: Window) -> Bool {
+spec fn is_read_from(
+  file: MeterFile,
+  gateway: Gateway,
+  download: Download,
+  window: Window,
+) -> Bool {
   if download is :file(contents, may_be_cut_off)
-      and meter_file.read(contents, window, may_be_cut_off) returns sent {
+      and meter_file.read(contents, gateway.meter_ids, window, may_be_cut_off) returns sent {
     identical(file, sent)
   } else {
     file.meters.is_empty()
   }
 }
 
-fn open(name: Str, download: Download, window: Window) -> (GatewayReport, MeterFile) {
-  claim result.0.name == name
+fn open(gateway: Gateway, download: Download, window: Window) -> (GatewayReport, MeterFile) {
+  claim result.0.name == gateway.name
   claim (result.0.status is :unreachable) == (download is :unreachable(_))
-  claim is_read_from(result.1, download, window)
+  claim is_read_from(result.1, gateway, download, window)
 
+  name = gateway.name
   match download {
     :unreachable(reason) => without_file(name, :unreachable, reason)
     :file(contents, may_be_cut_off) => {
-      file = meter_file.read(contents, window, may_be_cut_off) catch meter_file.NoHeader {} {
+      file = meter_file.read(
+        contents, gateway.meter_ids, window, may_be_cut_off,
+      ) catch meter_file.NoHeader {} {
         return without_file(name, :unreadable, "its file lacks the columns meter, start and wh")
       }
 

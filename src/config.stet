@@ -21,6 +21,8 @@ pub type Config {
   // No gateway's file can take another's place.
   claim have_own_names(@gateways)
   claim every feeder in @feeders { is_well_formed(feeder, @gateways) }
+  // No feeder's meter is skipped when its gateway's file is read.
+  claim every gateway in @gateways { lists_meters(gateway.meter_ids, gateway.name, @feeders) }
 
 pub spec fn have_own_names(gateways: [Gateway]) -> Bool {
   every later, gateway in gateways {
@@ -34,6 +36,13 @@ spec fn is_well_formed(feeder: Feeder, gateways: [Gateway]) -> Bool {
   every later, meter in meters {
     (any gateway in gateways { gateway.name == meter.gateway })
       and every earlier in 0..later { meters[earlier] != meter }
+  }
+}
+
+// Whether `ids` has each of the feeders' meters at the gateway called `name`.
+spec fn lists_meters(ids: Set<Text>, name: Text, feeders: [Feeder]) -> Bool {
+  every feeder in feeders {
+    every meter in [feeder.head] + feeder.downstream { meter.gateway != name or ids.has(meter.id) }
   }
 }
 
@@ -53,7 +62,9 @@ pub fn Patience.retry(self) -> web.Retry {
   }
 }
 
-pub data Gateway { name: Name, site: web.Site, time_between_requests: Wait }
+// `meter_ids` has the ids of its meters that are on a feeder.
+pub data Gateway { name: Name, site: web.Site, time_between_requests: Wait, meter_ids: Set<Text> }
+
 pub data Feeder is Json { name: Name, head: Meter, downstream: Meters }
 
 // An id is only unique within its gateway.
@@ -90,10 +101,12 @@ Mistake is Shown {
 // Call this inside `settings.load`, which lets the file name the servers to connect to.
 pub fn read(path: Path) -> Config fails Mistake {
   file = settings.read_json<ConfigFile>(path) catch e { fail Mistake { message: "{e}" } }
+  meter_ids = ids_by_gateway(file.feeders.flat_map(feeder => feeder.meters()))
   gateways = file.gateways.map(entry => Gateway {
     name: entry.name,
     site: site_at(entry.url) else fail Mistake { message: "gateway {entry.name} has a bad url" },
     time_between_requests: entry.seconds_between_requests,
+    meter_ids: meter_ids.get(entry.name) else Set(),
   })
 
   check_gateways(gateways)
@@ -108,6 +121,14 @@ pub fn read(path: Path) -> Config fails Mistake {
     gateways,
     feeders: file.feeders,
   }
+}
+
+fn ids_by_gateway(meters: [Meter]) -> Map<Text, Set<Text>> {
+  claim every meter in meters { result.get(meter.gateway) is some(ids) and ids.has(meter.id) }
+
+  var found = Map<Text, Set<Text>>()
+  for meter in meters { found.get_or_insert(meter.gateway, Set()).add(meter.id) }
+  found
 }
 
 fn site_at(url: system.Setting) -> web.Site? {

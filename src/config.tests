@@ -1,7 +1,7 @@
 fn gateways_at(first: Url, second: Url) -> List<Gateway> {
   [
-    Gateway { name: "north", site: web.site(first), time_between_requests: 1s },
-    Gateway { name: "south", site: web.site(second), time_between_requests: 1s },
+    Gateway { name: "north", site: web.site(first), time_between_requests: 1s, meter_ids: Set() },
+    Gateway { name: "south", site: web.site(second), time_between_requests: 1s, meter_ids: Set() },
   ]
 }
 

@@ -10,7 +10,7 @@ data Heard { port: Int, at_ms: Int, request: Text }
 data Outcome { downloads: List<Download>, heard: List<Heard> }
 
 fn gateway_at(url: Url, time_between_requests: config.Wait = 1s) -> Gateway {
-  Gateway { name: "north", site: web.site(url), time_between_requests }
+  Gateway { name: "north", site: web.site(url), time_between_requests, meter_ids: Set() }
 }
 
 // Ports 80 and 81 accept connections. `answer` gets the port, and how many requests it has had.

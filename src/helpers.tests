@@ -11,8 +11,10 @@ pub fn sample_day() -> Day {
   Day.of(date, zone.Zone.new_utc()) else panic("that's a day")
 }
 
+// Its meters are M0, M1 and M2.
 pub fn gateway_named(name: config.Name) -> Gateway {
-  Gateway { name, site: web.site("http://gateway.example"), time_between_requests: 1s }
+  meter_ids = Set<Text>.of(["M0", "M1", "M2"])
+  Gateway { name, site: web.site("http://gateway.example"), time_between_requests: 1s, meter_ids }
 }
 
 pub fn download_of(rows: [Str]) -> Download {

@@ -58,7 +58,7 @@ fn reconcile(setup: Config, day: Day) -> Report {
             asked == gateway
               and window.day == day
               and window.margin >= setup.rules.max_gap
-              and collected.has_file(gateway.name, download, window)
+              and collected.has_file(gateway, download, window)
               and (documents.report.gateways[at].status is :unreachable)
                 == (download is :unreachable(_))
           }

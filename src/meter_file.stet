@@ -5,6 +5,7 @@ import ./day { Window }
 import ./gaps { Readings }
 
 pub type MeterFile {
+  // This has each meter that was asked for, even if it has no readings, and no other.
   pub readonly meters: Map<Text, Readings> = Map(),
   pub readonly rejected_rows: Int = 0,
   pub readonly first_rejection: Rejection? = none,
@@ -30,12 +31,20 @@ pub table RowProblem | message: Str {
 
 pub data NoHeader {}
 
-// A bad row is counted and left out, so that one faulty meter doesn't cost a whole substation's
-// readings. `may_be_cut_off` says that nothing shows whether all of `contents` arrived.
-pub fn read(contents: [u8], window: Window, may_be_cut_off: Bool) -> MeterFile fails NoHeader {
+// Reads the rows of the meters in `ids`. A bad row is counted and left out, so that one faulty
+// meter doesn't cost a whole substation's readings. `may_be_cut_off` says that nothing shows
+// whether all of `contents` arrived.
+pub fn read(contents: [u8], ids: Set<Text>, window: Window, may_be_cut_off: Bool) -> MeterFile
+    fails NoHeader {
+  claim if succeeds {
+    every id: Text { result.meters.has(id) == ids.has(id) }
+  }
+
   // The columns that aren't used may share a name, and may hold text that isn't UTF-8.
   options = csv.Options { header_rules: csv.HeaderRules { duplicate_names: :first } }
   var file = MeterFile.empty(), rows = csv.named_line_reader_with(options), line_number = 0
+  for id in ids { file.meters[id] = Map() }
+
   (whole_lines, partial_line) = split_off_partial_line(contents, may_be_cut_off)
   for line in whole_lines.split('\n') {
     line_number += 1
@@ -115,7 +124,8 @@ fn MeterFile.add(edit self, row: Row, window: Window) {
   // A good row's reading is kept, unless another row has cast doubt on it or disagrees.
   claim if time.parse(row.start) is some(moment) and row.wh.to_int() is some(value) {
     at = window.day.interval_containing(moment)
-    if window.first() <= at < window.end()
+    if @meters.has(row.meter)
+        and window.first() <= at < window.end()
         and moment == window.day.start_of(at)
         and not (old @doubted).has((row.meter, at)) {
       earlier = (old self).reading(row.meter, at) else value
@@ -130,7 +140,7 @@ fn MeterFile.add(edit self, row: Row, window: Window) {
     earlier = (old self).reading(row.meter, at)
     is_good = moment == window.day.start_of(at)
       and (row.wh.is_empty() or (row.wh.to_int() is some(value) and value == (earlier else value)))
-    if window.first() <= at < window.end() {
+    if @meters.has(row.meter) and window.first() <= at < window.end() {
       @doubted.has((row.meter, at)) == (not is_good or (old @doubted).has((row.meter, at)))
     }
   }
@@ -141,13 +151,14 @@ fn MeterFile.add(edit self, row: Row, window: Window) {
   }
 
   claim every place in old @doubted { @doubted.has(place) }
+  claim every id: Text { @meters.has(id) == (old @meters).has(id) }
 
+  edit readings = @meters.get(row.meter) else return
   start = time.parse(row.start) else fail RowProblem.bad_start
   at = window.day.interval_containing(start)
   is_on_interval = start == window.day.start_of(at)
   if not window.has(at) or (is_on_interval and row.wh.is_empty()) { return }
 
-  edit readings = @meters.get_or_insert(row.meter, Map())
   wh = energy_of(row, is_on_interval, readings.get(at)) catch problem {
     @doubt(row.meter, at)
     fail problem
@@ -183,7 +194,8 @@ fn cell_between_commas(line: [u8], columns: [Text], column: Str) -> Str? {
 }
 
 fn MeterFile.doubt(edit self, meter: Str, at: Int) {
-  if edit @meters.get(meter) is some(readings) { _ = readings.swap_remove(at) }
+  edit readings = @meters.get(meter) else return
+  _ = readings.swap_remove(at)
   @doubted.add((meter, at))
 }
 

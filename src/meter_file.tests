@@ -1,7 +1,9 @@
 import ./helpers { sample_day }
 
-fn read_text(text: [u8], may_be_cut_off: Bool = false) -> MeterFile {
-  read(text, Window { day: sample_day(), margin: 2 }, may_be_cut_off)
+const listed: List<Text> = ["a", "b", "a,1", "M0", "M1", "M12"]
+
+fn read_text(text: [u8], may_be_cut_off: Bool = false, ids: [Text] = listed) -> MeterFile {
+  read(text, Set.of(ids), Window { day: sample_day(), margin: 2 }, may_be_cut_off)
 }
 
 fn read_rows(rows: [Str]) -> MeterFile { read_text("meter,start,wh\n{rows.join("\n")}") }
@@ -137,7 +139,7 @@ test "a file that lacks one column, or may be cut off in its header, is refused"
 test "a damaged row costs no other meter its readings" (junk: List<u8>) {
   other = "m".repeat(junk.size + 1)  // This is too long for the junk to name.
   text = concat(["meter,start,wh\n", junk, "\n{other},2027-01-06T00:00:00Z,5\n"])
-  expect read_text(text).of(other) == [(0, 5)]
+  expect read_text(text, ids: listed + [other]).of(other) == [(0, 5)]
 }
 
 test "a damaged row casts doubt on its own meter's reading in that interval" {
@@ -217,7 +219,7 @@ test "each line that isn't a good row is counted, and the first is named" (
     if is_padded or row.is_late or row.value is :damaged(_) { bad_lines.push(number + 2) }
   }
 
-  file = read_text(text)
+  file = read_text(text, ids: List.filled_by(rows.size, number => "{number}M{rows[number].meter}"))
   expect file.rejected_rows == bad_lines.size and file.first_rejection?.line == bad_lines.first()
 }
 
