@@ -16,6 +16,17 @@ pub type MeterFile {
 
 spec fn MeterFile.reading(self, meter: Text, at: Int) -> Int? { (try @meters.get(meter)).get(at) }
 
+// Whether this has the meters and the doubts of `earlier`, and each reading that isn't now doubted.
+spec fn MeterFile.follows(self, earlier: MeterFile) -> Bool {
+  (every id: Text { @meters.has(id) == earlier.meters.has(id) })
+    and (every place in earlier.doubted { @doubted.has(place) })
+    and every meter: Text, at: Int {
+      if earlier.reading(meter, at) is some(wh) {
+        @reading(meter, at) == some(wh) or @doubted.has((meter, at))
+      }
+    }
+}
+
 pub fn MeterFile.empty() -> MeterFile { MeterFile {} }
 
 pub data Rejection { line: Int, problem: RowProblem }
@@ -145,13 +156,17 @@ fn MeterFile.add(edit self, row: Row, window: Window) {
     }
   }
 
-  // A row costs no other meter a reading, and a doubt is never forgotten.
+  // A row only bears on its own meter, in the interval that its time is in.
   claim every meter: Text, at: Int {
-    meter == row.meter or @reading(meter, at) == (old self).reading(meter, at)
+    is_own = meter == row.meter
+      and time.parse(row.start) is some(moment)
+      and window.day.interval_containing(moment) == at
+    is_own
+      or (@reading(meter, at) == (old self).reading(meter, at)
+        and @doubted.has((meter, at)) == (old @doubted).has((meter, at)))
   }
 
-  claim every place in old @doubted { @doubted.has(place) }
-  claim every id: Text { @meters.has(id) == (old @meters).has(id) }
+  claim @follows(old self)
 
   edit readings = @meters.get(row.meter) else return
   start = time.parse(row.start) else fail RowProblem.bad_start
@@ -176,6 +191,13 @@ fn energy_of(row: Row, is_on_interval: Bool, earlier_wh: Int?) -> Int {
 
 // A line that can't be taken as a row may still show which meter and interval it was about.
 fn MeterFile.doubt_damaged(edit self, line: [u8], columns: [Text], window: Window) {
+  // It never gives a reading.
+  claim every meter: Text, at: Int {
+    @reading(meter, at) is none or (old self).reading(meter, at) is not none
+  }
+
+  claim @follows(old self)
+
   meter = cell_between_commas(line, columns, "meter") else return
   start = time.parse(cell_between_commas(line, columns, "start") else return) else return
   at = window.day.interval_containing(start)
