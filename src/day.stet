@@ -30,6 +30,8 @@ pub fn Day.start_of(self, interval: Int) -> Moment {
 }
 
 pub fn Day.interval_containing(self, moment: Moment) -> Int {
+  claim 0 <= moment.micros() - (@start.micros() + result * 900_000_000) < 900_000_000
+
   (moment - @start).micros().floor_div(interval_length.micros())
 }
 
@@ -39,4 +41,10 @@ pub data Window { day: Day, margin: u8 }
 
 pub fn Window.first(self) -> Int { -Int(@margin) }
 pub fn Window.end(self) -> Int { @day.size + @margin }
-pub fn Window.has(self, interval: Int) -> Bool { @first() <= interval < @end() }
+
+pub fn Window.has(self, interval: Int) -> Bool {
+  // It has the day's intervals, and the neighbors of any gap that's no longer than the margin.
+  claim result == (-@margin <= interval < @day.size + @margin)
+
+  @first() <= interval < @end()
+}

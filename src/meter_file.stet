@@ -136,7 +136,7 @@ fn MeterFile.add(edit self, row: Row, window: Window) {
   claim if time.parse(row.start) is some(moment) and row.wh.to_int() is some(value) {
     at = window.day.interval_containing(moment)
     if @meters.has(row.meter)
-        and window.first() <= at < window.end()
+        and window.has(at)
         and moment == window.day.start_of(at)
         and not (old @doubted).has((row.meter, at)) {
       earlier = (old self).reading(row.meter, at) else value
@@ -151,7 +151,7 @@ fn MeterFile.add(edit self, row: Row, window: Window) {
     earlier = (old self).reading(row.meter, at)
     is_good = moment == window.day.start_of(at)
       and (row.wh.is_empty() or (row.wh.to_int() is some(value) and value == (earlier else value)))
-    if @meters.has(row.meter) and window.first() <= at < window.end() {
+    if @meters.has(row.meter) and window.has(at) {
       @doubted.has((row.meter, at)) == (not is_good or (old @doubted).has((row.meter, at)))
     }
   }
