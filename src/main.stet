@@ -108,6 +108,9 @@ fn chosen_day(date: time.Date?, local: zone.Zone, now: Moment) -> Day? {
 }
 
 fn main() -> u8 {
+  // A run doesn't start over, which would poll the gateways out of turn and upload a second report.
+  claim reconcile.calls.size <= 1
+
   options = cli.read<Options>("feeder-balance") catch e { return cli.report(e) }
   setup = settings.load(() => config.read(cli.given<Options>().config.path())) catch e {
     return Exit.bad_setup.with_message("{e}")
