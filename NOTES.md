@@ -8,6 +8,21 @@
   makes its own estimates has to leave them out.
 - **How large must a balance be to count as a loss?** Every line loses a little, but SPEC.md gives no
   tolerance. So any balance above 0 Wh is a loss, unless the config sets a threshold.
+- **Must a gateway's pace hold from one run to the next?** It only holds within a run, so a rerun, or
+  a loop over dates, polls at once. Keeping it would take a file of the last times, or a wait at exit.
+- **What counts as one gateway?** Each address is paced on its own. So two paths on one host, or two
+  names for one machine, are polled at once, while two addresses that differ only in their query,
+  such as `?station=1` and `?station=2`, are refused. Pacing by host would allow those, but be slower.
+- **Do the gateways send a file's length?** Without one, a broken connection looks like the file's
+  end. Over http, the part that came counts as fetched, isn't retried, and leaves the exit code at 0.
+  Over https, a file that ends without TLS's closing message is refused, even if it's whole. The
+  alternatives are to refuse every file with no length, or to have gateways end with a closing row.
+- **Can a cell have a line break?** A row is taken to be one line, so that a stray quote can't swallow
+  the rows after it. The price is that such a cell makes a bad row, and a line inside it that looks
+  like a row is read as one, which could show a false loss.
+- **Should a poorer report replace a better one?** A run always uploads, even with every gateway
+  down, with no feeders, or for a day that isn't over. So a rerun can replace a full report with an
+  empty one, unless the server keeps both. The alternative is to refuse such runs.
 
 ## Rules that must always hold
 1. An interval is flagged as a loss only when every meter, the head too, has a real reading there.
@@ -17,7 +32,7 @@
    sum overflows.
 4. The report is uploaded only after every gateway's file has been fetched or marked unreachable.
 5. A gateway that doesn't answer is retried, and then named in the report.
-6. No gateway is polled faster than it tolerates.
+6. A run polls no gateway faster than it tolerates.
 7. What's uploaded for a feeder is worked out from its own meters, each read from its own gateway.
 8. No run's report is dropped as a repeat of another run's.
 
@@ -30,7 +45,7 @@
 - A file's rows and columns may come in any order. Other columns, meters that no feeder lists and
   rows outside the requested time are ignored. A blank `wh` is no reading.
 - A file is unreadable unless it has `meter`, `start` and `wh` once each, spelled just so. Those
-  cells are read as UTF-8. A row is one line, so a cell with a line break makes it a bad row.
+  cells are read as UTF-8. A line of over 1 MiB is a bad row.
 - A bad row is left out and counted, the first is explained, and the exit code stays 0. If its
   meter and time can be read, that meter has no reading in that interval, whatever other rows say.
   That covers a `wh` that isn't a 64-bit whole number, a time off the quarter hour, even with a blank
@@ -41,20 +56,21 @@
   it may have been cut off.
 - Silence, a broken connection and the statuses 408, 429, 500, 502, 503 and 504 are retried, after
   waits that double from about 2 seconds up to a minute. Any other status but 200 marks a gateway
-  unreachable at once. Redirects aren't followed.
+  unreachable at once, as does an untrusted certificate, or an error with `x-should-retry: false`.
+  Redirects aren't followed.
 - A gateway's time between requests counts from the end of one attempt to the start of the next. If
   it's above 2 seconds, the waits double from there, and if it's above a minute, every wait is that.
 - A Retry-After is obeyed, unless it goes past the time that all of a gateway's attempts may take.
   That gateway is then unreachable.
-- A file of over 256 MiB marks its gateway unreachable. Up to 64 gateways are polled at once, and
-  pacing doesn't carry over from one run to the next.
-- The report is uploaded even if every gateway is unreachable. Each run uploads under a new
-  idempotency key, so the server should keep the latest report for a date.
+- A file of over 256 MiB marks its gateway unreachable. Up to 64 gateways are polled at once.
+- Each run uploads under a new idempotency key, so the server should keep the latest report for a
+  date.
 - A server that accepts the upload but is seen to stop reading it hasn't confirmed it, so the exit
   code is 4. That can't be seen of a report that's small enough to wait in the network's buffers.
+  A redirect or a 408 also leaves the upload unconfirmed.
 - The config is refused if it has an unknown setting, two gateways with one name or address, two
   feeders with one name, or a feeder with no downstream meter, with a meter twice or with an unknown
   gateway. A meter may be on several feeders, as the head of a branch is. A timeout or a time between
   requests is at most a day.
 - Two addresses are the same if they differ only in the host's case, a default port, escapes, a
-  closing slash or a query. Two host names that lead to one machine aren't noticed.
+  closing slash or a query.

@@ -44,6 +44,7 @@ It prints a line for each feeder, and one for each gateway that had a problem.
 | 2 | The command line or the config is wrong, and nothing was sent |
 | 3 | It wasn't uploaded. Run it again with `--date` |
 | 4 | The server didn't confirm the upload, so it may or may not have the report |
+| 101, 141 | The summary couldn't be printed after the upload, or the pipe was closed. A bug gives 101 too |
 
 ## What it reads and sends
 Each gateway gets `GET URL/intervals.csv?from=TIME&to=TIME`, which covers the day and
@@ -87,28 +88,35 @@ Proved, for any readings:
 - The upload begins only after the fetch from every gateway has ended, with a file or as
   unreachable. The report names every gateway, and calls it unreachable exactly when no file came.
 - What's posted to the config's server is a form with that date, that report as JSON, and that CSV.
-  A run makes one upload, with its retries, under a key made of random bytes drawn for it.
+  A run makes at most one upload, with its retries, under a key made of random bytes drawn for it.
+  That succeeds exactly when the server accepted the post and wasn't seen to leave part of it unread.
 - A config that's accepted has no two gateways with one name, and no feeder with a meter twice or at
-  an unknown gateway.
+  an unknown gateway. Each feeder's meters are among those that are read from their gateway's file.
 
 Where the proofs stop:
 - They begin at a file's rows. A row can only give a reading to the meter that it names, in the
   interval that starts at its time, with its own value. A good one is kept unless another row casts
-  doubt on it, and two that disagree leave no reading. Splitting a file into rows, and which rows
-  count as bad, are only tested.
+  doubt on it. A row casts doubt only on its own meter and interval, and does so exactly when it's
+  off the quarter hour, has a `wh` that's neither blank nor a whole number, or disagrees with another
+  row. That interval then has no reading.
+- Splitting a file into rows, and passing each one on, are only tested. So is finding the meter and
+  time in a line that isn't CSV, though it's proved that doing so can only take readings away.
 - They end where the post is handed to the HTTP client, and don't say that an upload succeeds.
 - They take the config's values and the day as given, and assume the claims of Stet's own libraries.
 
 Only tested:
 - Reading the config, refusing two gateways at one address, and finding the day in a time zone.
 - Reading a meter file, which is compared with a plain model on generated rows. So is the whole way
-  from a file to the CSV. The count of rejected rows and the words for a problem have examples.
+  from a file to the CSV. Generated files also test the count of rejected rows, and that other
+  columns and unlisted meters change nothing. Which files are unreadable, and the words for a
+  problem, have examples.
 - The path and the times that a gateway is asked for, the CSV's header and the JSON's field names.
 - That a feeder's list of gaps has none twice.
 - Retries, with every status from 201 to 599, and pacing, with generated faults and slow connections.
 - That each run's key is new and its retries share it, against a server that drops a repeated key.
 - The summary and the exit codes, against fake servers and simulated faults.
-- Size: a gateway with 60,000 meters takes about 5 seconds and 530 MB.
+- Size: a gateway with 60,000 meters takes about 5 seconds and 530 MB. Every gateway's file is held
+  in memory at once, so that adds up over the gateways.
 
 Checked at run time: looking up a meter whose gateway wasn't polled stops the program, though the
 config's check leaves no such meter.
