@@ -67,7 +67,7 @@
   date.
 - A server that accepts the upload but is seen to stop reading it hasn't confirmed it, so the exit
   code is 4. That can't be seen of a report that's small enough to wait in the network's buffers.
-  A redirect or a 408 also leaves the upload unconfirmed.
+  A redirect also leaves the upload unconfirmed, and so does a 408 that no retry gets past.
 - The config is refused if it has an unknown setting, two gateways with one name or address, two
   feeders with one name, or a feeder with no downstream meter, with a meter twice or with an unknown
   gateway. A meter may be on several feeders, as the head of a branch is. A timeout or a time between
