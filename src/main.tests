@@ -123,6 +123,16 @@ fn edit_config(from: Str, to: Str) {
 
 fn add_setting(member: Str) { edit_config(`"gateways"`, "{member}, \"gateways\"") }
 
+fn set_pace(gateway: Str, seconds: Int) {
+  name = "\"name\": \"{gateway}\""
+  edit_config(name, "{name}, \"seconds_between_requests\": {seconds}")
+}
+
+// Returns when each request since the checkpoint reached the gateway, in milliseconds.
+fn poll_times(since: scenarios.Checkpoint, gateway: Str) -> List<Int> {
+  since.outgoing_calls("GET").filter(poll => poll.peer == gateway).map(poll => poll.at)
+}
+
 // ## A night's run
 
 test "it uploads the losses in one post, and prints a summary" {
@@ -187,6 +197,16 @@ test "each gateway is polled at the pace that the config gives it" {
     expect north.size == 4 and north[3].at - north[0].at < 15_000
     expect south.size == 4
     for at in 1..4 { expect south[at].at - south[at - 1].at >= 300_000 }
+  })
+}
+
+test "a run that follows a failed upload at once doesn't poll a gateway too soon" {
+  with_tool(() => {
+    set_pace("south", 5)
+    set_peer("reports", :status(400))
+    since = checkpoint()
+    for _ in 0..2 { expect run_command("config.json").exit_code == 3 }
+    expect poll_times(since, "south") is [first, second] and second - first >= 5000
   })
 }
 
