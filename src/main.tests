@@ -210,6 +210,42 @@ test "a run that follows a failed upload at once doesn't poll a gateway too soon
   })
 }
 
+type PaceSeconds = Int where 1 <= it <= 120
+data DrawnRun { south: Trouble, is_upload_refused: Bool }
+type Trouble = fine | busy | gone | dropping | silent
+
+table response_in(trouble: Trouble) -> scenarios.PeerResponse {
+  :fine     => :ok
+  :busy     => :status(503)
+  :gone     => :status(404)
+  :dropping => :drop
+  :silent   => :stall
+}
+
+test "however runs end, and though each starts as the last one ends, every pace is kept" (
+  runs: [DrawnRun; 3],
+  north_pace: PaceSeconds,
+  south_pace: PaceSeconds,
+) {
+  with_tool(() => {
+    add_setting(`"attempts": 2, "timeout_seconds": 1`)
+    set_pace("north", north_pace)
+    set_pace("south", south_pace)
+    since = checkpoint()
+    for run in runs {
+      set_peer("south", response_in(run.south))
+      set_peer("reports", if run.is_upload_refused { :status(400) } else { :ok })
+      _ = run_command("config.json")
+    }
+
+    for (gateway, pace) in [("north", north_pace), ("south", south_pace)] {
+      times = poll_times(since, gateway)
+      expect times.size >= runs.size
+      for at in 1..times.size { expect times[at] - times[at - 1] >= pace * 1000 }
+    }
+  })
+}
+
 test "a gateway has 30 seconds to answer, unless the config says otherwise" {
   (delay, exit_code) = each((29s, 0), (31s, 1))
   with_tool(() => {
