@@ -8,8 +8,6 @@
   makes its own estimates has to leave them out.
 - **How large must a balance be to count as a loss?** Every line loses a little, but SPEC.md gives no
   tolerance. So any balance above 0 Wh is a loss, unless the config sets a threshold.
-- **Must a gateway's pace hold from one run to the next?** It only holds within a run, so a rerun, or
-  a loop over dates, polls at once. Keeping it would take a file of the last times, or a wait at exit.
 - **What counts as one gateway?** Each address is paced on its own. So two paths on one host, or two
   names for one machine, are polled at once, while two addresses that differ only in their query,
   such as `?station=1` and `?station=2`, are refused. Pacing by host would allow those, but be slower.
@@ -32,7 +30,8 @@
    sum overflows.
 4. The report is uploaded only after every gateway's file has been fetched or marked unreachable.
 5. A gateway that doesn't answer is retried, and then named in the report.
-6. A run polls no gateway faster than it tolerates.
+6. No gateway is polled faster than it tolerates, even by a run that starts the moment that another
+   ends.
 7. What's uploaded for a feeder is worked out from its own meters, each read from its own gateway.
 8. No run's report is dropped as a repeat of another run's.
 
@@ -62,7 +61,8 @@
   it's above 2 seconds, the waits double from there, and if it's above a minute, every wait is that.
 - A Retry-After is obeyed, unless it goes past the time that all of a gateway's attempts may take.
   That gateway is then unreachable.
-- A file of over 256 MiB marks its gateway unreachable. Up to 64 gateways are polled at once.
+- A file of over 256 MiB marks its gateway unreachable. Up to 64 gateways are polled at once. One
+  that's waiting to make its first request isn't among them.
 - Each run uploads under a new idempotency key, so the server should keep the latest report for a
   date.
 - A server that accepts the upload but is seen to stop reading it hasn't confirmed it, so the exit

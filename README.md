@@ -35,6 +35,11 @@ flags a loss only where every reading is real.
 | `timeout_seconds` | 30 | The time for each attempt, including the whole transfer |
 | a gateway's `seconds_between_requests` | 1 | The least time between two requests to it |
 
+A run can't know when the last one polled, so its first request to each gateway waits until that
+gateway's time between requests has passed since the run began. These waits run side by side, and
+take nothing from a gateway's attempts or their time. Runs that overlap aren't paced against each
+other, so let one end before you start the next.
+
 It prints a line for each feeder, and one for each gateway that had a problem.
 
 | Exit code | Meaning |

@@ -1,5 +1,6 @@
 // Fetches each gateway's file, no faster than the gateway tolerates.
 import rate_limit
+import semaphore
 import tasks
 import web
 import ./config { Gateway, Patience }
@@ -12,8 +13,15 @@ const max_file_bytes = 256 << 20
 
 pub type Download = file(contents: List<u8>, may_be_cut_off: Bool) | unreachable(reason: Text)
 
+shared port Polls = semaphore.Semaphore
+
 // Returns a download for each gateway, in the same order.
-pub fn fetch_all(gateways: [Gateway], window: Window, patience: Patience) -> List<Download> {
+pub fn fetch_all(
+  gateways: [Gateway],
+  window: Window,
+  patience: Patience,
+  run_began: MonotonicTime,
+) -> List<Download> {
   claim result.size == gateways.size
   claim every gateway in gateways { fetch(gateway: gateway) returned _ }
   claim every at, gateway in gateways {
@@ -22,7 +30,30 @@ pub fn fetch_all(gateways: [Gateway], window: Window, patience: Patience) -> Lis
     }
   }
 
-  tasks.map(gateways, max_tasks: max_gateways_at_once, gateway => fetch(gateway, window, patience))
+  // The last run may have polled a gateway just before this one began.
+  claim before fetch(gateway, _, _) {
+    any Clock.monotonic() returned now { now >= run_began + gateway.time_between_requests }
+  }
+
+  with Polls = semaphore.Semaphore.new(max_gateways_at_once) {
+    tasks.map(gateways, gateway => {
+      // This comes before the permit, so that a slow gateway's wait doesn't hold up the others.
+      wait_until(run_began + gateway.time_between_requests)
+      semaphore.with_permit(Polls, () => fetch(gateway, window, patience)) catch _ {
+        panic("nothing cancels a fetch")
+      }
+    })
+  }
+}
+
+fn wait_until(time: MonotonicTime) {
+  claim any Clock.monotonic() returned now { now >= time }
+
+  loop {
+    now = Clock.monotonic()
+    if now >= time { return }
+    if tasks.sleep(time - now) is not :woke { panic("nothing cancels a fetch") }
+  }
 }
 
 pub fn fetch(gateway: Gateway, window: Window, patience: Patience) -> Download {

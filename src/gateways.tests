@@ -25,6 +25,7 @@ data Setup {
 }
 
 fn play_with(setup: Setup, gateways: [Gateway], answer: fn(Int, Int) -> List<Step>) -> Outcome {
+  window = Window { day: sample_day(), margin: 2 }
   var heard = List<Heard>()
   run = with_peers(
     24h,
@@ -35,7 +36,7 @@ fn play_with(setup: Setup, gateways: [Gateway], answer: fn(Int, Int) -> List<Ste
       heard.push(Heard { port: event.port, at_ms: event.at_ms, request })
       answer(event.port, heard.count(each => each.port == event.port))
     },
-    () => fetch_all(gateways, Window { day: sample_day(), margin: 2 }, setup.patience),
+    () => fetch_all(gateways, window, setup.patience, Clock.monotonic()),
   )
   Outcome { downloads: run.result else panic("the fetches didn't end"), heard }
 }
@@ -98,7 +99,7 @@ test "gateways are fetched at once, and a dead one doesn't delay or spoil the ot
   outcome =
     play(gateways, (port, _) => if port == 80 { [] } else { response_steps(0, 200, "rows") })
   expect outcome.downloads is [:unreachable(_), :unreachable(_), last] and last == file("rows")
-  expect outcome.heard.any(each => each.port == 81 and each.at_ms < 1000)
+  expect outcome.heard.any(each => each.port == 81 and 1000 <= each.at_ms < 1050)
 }
 
 test "an answer that a retry wouldn't change isn't retried, or taken for a file" {
@@ -151,6 +152,25 @@ test "many gateways that are failing at once each get every attempt, 64 at a tim
   expect outcome.heard.size == 5 * 70 and outcome.downloads.size == 70
 }
 
+test "a gateway's first request waits for its own pace, and for no other gateway's" {
+  slow = List.filled_by(70, at => gateway_at("http://slow:80/{at}", 1h))
+  gateways = slow + [gateway_at("http://quick:81", 5s)]
+  outcome = play(gateways, (_, _) => response_steps(0, 200, "rows"))
+  expect outcome.heard.size == 71
+  for each in outcome.heard {
+    pace_ms = if each.port == 81 { 5000 } else { 3_600_000 }
+    expect pace_ms <= each.at_ms < pace_ms + 50
+  }
+}
+
+test "the first wait takes nothing from a gateway's attempts, or from their time" {
+  outcome = play([gateway_at("http://north:80", 1h)], (_, count) => {
+    if count < 3 { [] } else { response_steps(9900, 200, "rows") }
+  })
+
+  expect outcome.downloads == [file("rows")]
+}
+
 test "a gateway that drops a kept connection isn't asked again before its turn" {
   kept = send(0, "HTTP/1.1 500 Error\r\ncontent-length: 0\r\n\r\n")
   dropped = each(Step { action: :close }, Step { action: :reset })
@@ -192,7 +212,7 @@ test "a gateway's Retry-After is obeyed" {
     if count == 1 { busy_for(90) } else { response_steps(0, 200, "rows") }
   })
 
-  expect outcome.downloads == [file("rows")] and outcome.heard[1].at_ms >= 90_000
+  expect outcome.downloads == [file("rows")] and outcome.pauses_ms()[0] >= 90_000
 }
 
 test "a Retry-After of hours doesn't hold up the report" {

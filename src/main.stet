@@ -33,7 +33,7 @@ fn Exit.with_message(self, message: LogLine) -> u8 { io.report(@code, "feeder-ba
 claim never uses network except [gateways.fetch, reporting_server.upload]
 claim never uses reporting_server.upload except [reconcile]
 
-fn reconcile(setup: Config, day: Day) -> Report {
+fn reconcile(setup: Config, day: Day, began: MonotonicTime) -> Report {
   // The report is uploaded only after every gateway's file has been fetched or marked unreachable.
   claim before reporting_server.upload(_, _, _) {
     every gateway in setup.gateways { gateways.fetch(gateway: gateway) returned _ }
@@ -75,7 +75,7 @@ fn reconcile(setup: Config, day: Day) -> Report {
   }
 
   window = Window { day, margin: u8(setup.rules.max_gap) }
-  downloads = gateways.fetch_all(setup.gateways, window, setup.patience)
+  downloads = gateways.fetch_all(setup.gateways, window, setup.patience, began)
   collected = Collection.of(setup.gateways, downloads, window)
   documents = report.write(setup.feeders, collected, day, setup.rules)
   reporting_server.upload(setup.reporting_server, setup.patience, documents)
@@ -111,6 +111,7 @@ fn main() -> u8 {
   // A run doesn't start over, which would poll the gateways out of turn and upload a second report.
   claim reconcile.calls.size <= 1
 
+  began = Clock.monotonic()
   options = cli.read<Options>("feeder-balance") catch e { return cli.report(e) }
   setup = settings.load(() => config.read(cli.given<Options>().config.path())) catch e {
     return Exit.bad_setup.with_message("{e}")
@@ -119,7 +120,7 @@ fn main() -> u8 {
   day = chosen_day(options.date, setup.time_zone, Clock.now())
     else return Exit.bad_setup.with_message("that date doesn't divide into 15-minute intervals")
 
-  uploaded = reconcile(setup, day) catch e {
+  uploaded = reconcile(setup, day, began) catch e {
     if e.had_no_effect() {
       return Exit.not_uploaded.with_message("can't upload the report: {e}")
     }

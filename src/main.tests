@@ -133,6 +133,36 @@ fn poll_times(since: scenarios.Checkpoint, gateway: Str) -> List<Int> {
   since.outgoing_calls("GET").filter(poll => poll.peer == gateway).map(poll => poll.at)
 }
 
+// Returns a config whose servers are all down. Each gateway is a name, a path and more settings.
+fn offline_config(gateways: [(Str, Str, Str)]) -> Text {
+  entries = gateways.map(((name, path, more)) => {
+    "\{\"name\": \"{name}\", \"url\": \"http://127.0.0.1:1/{path}\"{more}\}"
+  })
+
+  `
+    {
+      "report_url": "http://127.0.0.1:1/balances",
+      "max_gap_intervals": 4,
+      "attempts": 1,
+      "gateways": [GATEWAYS],
+      "feeders": [
+        {
+          "name": "elm",
+          "head": {"gateway": "north", "id": "H"},
+          "downstream": [{"gateway": "north", "id": "M"}]
+        }
+      ]
+    }
+    `.replace("GATEWAYS", entries.join(", "))
+}
+
+// Returns the result, and how many milliseconds the run took.
+fn timed_run(arguments: Str) -> (CommandResult, Int) {
+  began = scenarios.now()
+  run = run_command(arguments)
+  (run, scenarios.now() - began)
+}
+
 // ## A night's run
 
 test "it uploads the losses in one post, and prints a summary" {
@@ -243,6 +273,19 @@ test "however runs end, and though each starts as the last one ends, every pace 
       expect times.size >= runs.size
       for at in 1..times.size { expect times[at] - times[at - 1] >= pace * 1000 }
     }
+  })
+}
+
+test "the gateways' first waits run side by side" {
+  names: [Str] = ["north", "south", "east", "west"]
+  gateways = names.map(name => (name, name, `, "seconds_between_requests": 3`))
+  with_tool(() => {
+    write_file("config.json", offline_config(gateways))
+    (run, took_ms) = timed_run("config.json --date 2027-01-06")
+    expect run.exit_code == 3
+      and run.stdout == ""
+      and run.stderr.contains("can't upload the report")
+    expect 3000 <= took_ms < 3100
   })
 }
 
@@ -476,5 +519,16 @@ test "one gateway can't have two names" {
     edit_config(peer_address("south"), "{peer_address("north")}/")
     run = run_command("config.json")
     expect run.exit_code == 2 and run.stderr.contains("two gateways are at")
+  })
+}
+
+test "a query doesn't make another gateway, and a run that's refused doesn't wait" {
+  daily = `, "seconds_between_requests": 86400`
+  gateways = [("north", "g?station=1", daily), ("south", "g?station=2", daily)]
+  with_tool(() => {
+    write_file("config.json", offline_config(gateways))
+    (run, took_ms) = timed_run("config.json --date 2027-01-06")
+    expect run.exit_code == 2 and run.stdout == "" and run.stderr.contains("two gateways")
+    expect took_ms < 100
   })
 }
