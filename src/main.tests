@@ -276,6 +276,17 @@ test "however runs end, and though each starts as the last one ends, every pace 
   })
 }
 
+test "a gateway's time between requests is 1 second, unless the config says otherwise" {
+  with_tool(() => {
+    write_file("config.json", offline_config([("north", "north", "")]))
+    (run, took_ms) = timed_run("config.json --date 2027-01-06")
+    expect run.exit_code == 3
+      and run.stdout == ""
+      and run.stderr.contains("can't upload the report")
+    expect 1000 <= took_ms < 1100
+  })
+}
+
 test "the gateways' first waits run side by side" {
   names: [Str] = ["north", "south", "east", "west"]
   gateways = names.map(name => (name, name, `, "seconds_between_requests": 3`))
