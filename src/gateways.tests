@@ -225,3 +225,15 @@ test "a file that comes with no length may be cut off" {
   outcome = play([gateway_at("http://north:80")], (_, _) => raw_reply("HTTP/1.1 200 OK\r\n\r\nro"))
   expect outcome.downloads is [:file(_, true)]
 }
+
+fn without_length(text: Str) -> List<Step> { raw_reply("HTTP/1.1 200 OK\r\n\r\n{text}") }
+
+test "a file with no length that stops in the middle of a line is asked for again" {
+  whole = "meter,start,wh\n" + "M,2027-01-06T00:00:00Z,1200\n".repeat(192)
+  outcome = play([gateway_at("http://north:80")], (_, count) => {
+    without_length(if count == 1 { whole.first_bytes(15 + 96 * 28 + 25) } else { whole })
+  })
+
+  expect outcome.heard.size == 2
+  expect outcome.downloads is [:file(contents, _)] and contents == whole.bytes
+}
