@@ -237,3 +237,66 @@ test "a file with no length that stops in the middle of a line is asked for agai
   expect outcome.heard.size == 2
   expect outcome.downloads is [:file(contents, _)] and contents == whole.bytes
 }
+
+// ## Where a file ends
+
+const short_file = "wh\r\n12\n\n3\n"
+
+type Framing = neither | length | chunks
+type ByteCount = Int where 0 <= it <= short_file.size
+
+// A reply with the first `size` bytes of `short_file`, which is all that its framing promises.
+data Ending { framing: Framing, size: ByteCount }
+
+fn Ending.body(self) -> Str { short_file.first_bytes(@size) }
+
+fn Ending.steps(self) -> List<Step> {
+  match @framing {
+    :length => response_steps(0, 200, @body())
+    :neither => without_length(@body())
+    :chunks => {
+      chunk = if @size == 0 { "" } else { "{@size.hex(1)}\r\n{@body()}\r\n" }
+      raw_reply("HTTP/1.1 200 OK\r\ntransfer-encoding: chunked\r\n\r\n{chunk}0\r\n\r\n")
+    }
+  }
+}
+
+// The lines of `short_file` end after 4, 7, 8 and 10 bytes.
+fn Ending.looks_whole(self) -> Bool { @framing is not :neither or @size is 4 | 7 | 8 | 10 }
+
+test "a file is taken exactly when it looks whole, however it's framed and wherever it ends" {
+  ending = Ending { framing: each(Framing.all), size: each(0..=short_file.size) }
+  outcome = play([gateway_at("http://north:80")], (_, _) => ending.steps())
+  if ending.looks_whole() {
+    expect outcome.heard.size == 1
+    expect outcome.downloads is [:file(contents, _)] and contents == ending.body().bytes
+  } else {
+    expect outcome.heard.size == 3
+    expect outcome.downloads is [:unreachable(problem)] and problem.contains("cut off")
+  }
+}
+
+type Attempt = fault(Fault) | sends(Ending)
+
+test "files that are cut off share their attempts and waits with every other failure" (
+  attempts: [Attempt; 3],
+) {
+  outcome = play([gateway_at("http://north:80")], (_, count) => match attempts[count - 1] {
+    :fault(fault) => fault.steps()
+    :sends(ending) => ending.steps()
+  })
+
+  taken = attempts.find_where(attempt => attempt is :sends(ending) and ending.looks_whole())
+  expect outcome.heard.size == 1 + (taken else 2)
+  for at, pause in outcome.pauses_ms() {
+    wait_ms = [2000, 4000][at] + if attempts[at] == :fault(:silence) { 10_000 } else { 0 }
+    expect wait_ms - 50 <= pause <= wait_ms + 50
+  }
+
+  if taken is some(at) and attempts[at] is :sends(ending) {
+    expect outcome.downloads is [:file(contents, _)] and contents == ending.body().bytes
+  } else {
+    [:unreachable(problem)] = outcome.downloads else panic("no file looked whole")
+    if attempts[2] is :sends(_) { expect problem.contains("cut off") }
+  }
+}
