@@ -11,10 +11,6 @@
 - **What counts as one gateway?** Each address is paced on its own. So two paths on one host, or two
   names for one machine, are polled at once, while two addresses that differ only in their query,
   such as `?station=1` and `?station=2`, are refused. Pacing by host would allow those, but be slower.
-- **Do the gateways send a file's length?** Without one, a broken connection looks like the file's
-  end. Over http, the part that came counts as fetched, isn't retried, and leaves the exit code at 0.
-  Over https, a file that ends without TLS's closing message is refused, even if it's whole. The
-  alternatives are to refuse every file with no length, or to have gateways end with a closing row.
 - **Can a cell have a line break?** A row is taken to be one line, so that a stray quote can't swallow
   the rows after it. The price is that such a cell makes a bad row, and a line inside it that looks
   like a row is read as one, which could show a false loss.
@@ -34,6 +30,7 @@
    ends.
 7. What's uploaded for a feeder is worked out from its own meters, each read from its own gateway.
 8. No run's report is dropped as a repeat of another run's.
+9. No reading comes from a file that was seen to be cut off.
 
 ## Other rules
 - A gap that crosses midnight is measured whole, but the report lists only the part inside the day.
@@ -48,11 +45,11 @@
 - A bad row is left out and counted, the first is explained, and the exit code stays 0. If its
   meter and time can be read, that meter has no reading in that interval, whatever other rows say.
   That covers a `wh` that isn't a 64-bit whole number, a time off the quarter hour, even with a blank
-  `wh`, and two rows that disagree. It also covers a line that isn't valid CSV or is cut off, whose
-  meter and time are looked for between its commas. Such a line is counted whichever meter it names.
+  `wh`, and two rows that disagree. It also covers a line that isn't valid CSV, whose meter and time are
+  looked for between its commas. Such a line is counted whichever meter it names.
   A row that's simply repeated counts once.
-- If a file comes with no length and its last row has no line ending, that row is rejected, since
-  it may have been cut off.
+- A gateway's problem says "cut off" whenever the connection broke in its file, even one that has a
+  length or chunks.
 - Silence, a broken connection and the statuses 408, 429, 500, 502, 503 and 504 are retried, after
   waits that double from about 2 seconds up to a minute. Any other status but 200 marks a gateway
   unreachable at once, as does an untrusted certificate, or an error with `x-should-retry: false`.

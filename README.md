@@ -59,6 +59,12 @@ Each gateway gets `GET URL/intervals.csv?from=TIME&to=TIME`, which covers the da
     meter,start,wh
     H1,2027-01-06T00:00:00Z,1250
 
+A file that comes with neither a length nor chunks has to end with a line ending. If it doesn't, or
+is empty, it counts as a broken connection: none of its rows is used, and it's retried like any other
+failure. If the last attempt ends so, the gateway is unreachable, and its problem says "cut off".
+Over http, a cut exactly at a line's end can't be seen. Over https, such a file is also refused
+unless TLS is closed cleanly. Other files need no last line ending.
+
 The upload is one multipart POST to `report_url`, with an `Idempotency-Key` header and three parts:
 - `date` is the day.
 - `report` is JSON. It gives each gateway's `status` (`fetched`, `unreachable` or `unreadable`) and

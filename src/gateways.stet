@@ -76,14 +76,63 @@ pub fn fetch(gateway: Gateway, window: Window, patience: Patience) -> Download {
 
   // On a kept connection, the client may repeat a request at once, without waiting for its turn.
   call = web.Request { headers: [("connection", "close")], max_body: max_file_bytes }
-  match take client_for(gateway, patience).send("/intervals.csv?from={from}&to={to}", call) {
+  outcome = with web.Http = AttemptCheck {} {
+    client_for(gateway, patience).send("/intervals.csv?from={from}&to={to}", call)
+  }
+
+  match take outcome {
     :response(response) => if response.status == 200 {
       :file(response.body, response.maybe_truncated)
     } else {
       :unreachable("it answered with status {response.status}")
     }
+    :truncated(200, :ended_early) => :unreachable("its file was cut off")
+    :truncated(200, :unmarked_end) => :unreachable(
+      "its file may have been cut off: it has no length, and TLS wasn't closed cleanly"
+    )
     failed => :unreachable(failed.describe())
   }
+}
+
+// Sees each attempt's answer before the client decides whether to try again.
+type AttemptCheck {}
+
+AttemptCheck is web.Http {
+  fn send(self, url: Url, via: web.Route, request: web.Request) -> web.Http.send {
+    // A file with neither a length nor chunks gets through only if it ends with a whole line.
+    claim if result is :ok(:response(file)) and file.status == 200 and file.maybe_truncated {
+      file.body.size > 0 and file.body[file.body.size - 1] == '\n'
+    }
+
+    match take web.Http.send(url, via, request) {
+      // The client takes this for a broken connection.
+      :ok(:response(response)) if is_cut_off(response) => :ok(:truncated(200, :ended_early))
+      answer => answer
+    }
+  }
+
+  forward send_listed,
+    send_public,
+    count_try,
+    new_call,
+    read,
+    write,
+    finish,
+    close,
+    socket_headers,
+    accept_socket,
+    run_socket,
+    receive,
+    send_message,
+    unsent_bytes,
+    wait_until_sent,
+    close_socket,
+    wait_to_retry
+}
+
+// With neither a length nor chunks, the last line ending is the only sign that a file is whole.
+fn is_cut_off(response: web.Response) -> Bool {
+  response.status == 200 and response.maybe_truncated and response.body.last() != '\n'
 }
 
 fn client_for(gateway: Gateway, patience: Patience) -> web.Client {

@@ -221,11 +221,6 @@ test "a Retry-After of hours doesn't hold up the report" {
   expect outcome.heard.size == 1
 }
 
-test "a file that comes with no length may be cut off" {
-  outcome = play([gateway_at("http://north:80")], (_, _) => raw_reply("HTTP/1.1 200 OK\r\n\r\nro"))
-  expect outcome.downloads is [:file(_, true)]
-}
-
 fn without_length(text: Str) -> List<Step> { raw_reply("HTTP/1.1 200 OK\r\n\r\n{text}") }
 
 test "a file with no length that stops in the middle of a line is asked for again" {
@@ -299,4 +294,16 @@ test "files that are cut off share their attempts and waits with every other fai
     [:unreachable(problem)] = outcome.downloads else panic("no file looked whole")
     if attempts[2] is :sends(_) { expect problem.contains("cut off") }
   }
+}
+
+test "a file with no length whose connection is reset is cut off too" {
+  steps = [send(0, "HTTP/1.1 200 OK\r\n\r\nwh\n1"), Step { after_ms: 5, action: :reset }]
+  outcome = play([gateway_at("http://north:80")], (_, _) => copy steps)
+  expect outcome.downloads == [:unreachable("its file was cut off")] and outcome.heard.size == 3
+}
+
+test "an error page with no length isn't taken for a file that's cut off" {
+  outcome = play([gateway_at("http://north:80")], (_, _) => raw_reply("HTTP/1.1 404 No\r\n\r\nno"))
+  expect outcome.downloads == [:unreachable("it answered with status 404")]
+  expect outcome.heard.size == 1
 }

@@ -34,6 +34,7 @@ def big_file():
 
 BIG_FILE = big_file()
 CUT_FILE = f"meter,start,wh\nH,{STARTS[0]},1200\nM,{STARTS[0]},12".encode()
+polls_of_cut = []
 polls_of_dead = []
 uploads = []
 
@@ -44,6 +45,7 @@ class Servers(http.server.BaseHTTPRequestHandler):
         if gateway == "big":
             self.reply(200, BIG_FILE, length=len(BIG_FILE))
         elif gateway == "cut":
+            polls_of_cut.append(time.monotonic())
             self.reply(200, CUT_FILE, length=None)
         elif gateway == "huge":
             self.reply(200, b"", length=(256 << 20) + 1)
@@ -95,20 +97,23 @@ with open("config.json", "w") as config:
         ],
     }, config)
 
+began = time.monotonic()
 run = subprocess.run(
     [os.environ["PROGRAM"], "config.json", "--date", "2027-01-06"],
     stdout=subprocess.PIPE, text=True, timeout=300,
 )
 assert run.returncode == 1, run
 assert "gateway dead: unreachable (it answered with status 503)" in run.stdout, run.stdout
-assert len(polls_of_dead) == 2 and polls_of_dead[1] - polls_of_dead[0] >= 3, polls_of_dead
+assert "gateway cut: unreachable (its file was cut off)" in run.stdout, run.stdout
+for polls in polls_of_cut, polls_of_dead:
+    assert len(polls) == 2 and polls[0] - began >= 3 and polls[1] - polls[0] >= 3, polls
 
 [upload] = uploads
 assert upload["date"] == "2027-01-06"
 
 report = json.loads(upload["report"])
 assert [(each["status"], each["rejected_rows"]) for each in report["gateways"]] == [
-    ("fetched", 0), ("fetched", 1), ("unreachable", 0), ("unreachable", 0),
+    ("fetched", 0), ("unreachable", 0), ("unreachable", 0), ("unreachable", 0),
 ], report["gateways"]
 assert [int(each["totals"]["loss_wh"]) for each in report["feeders"]] == list(range(FEEDERS + 1))
 
