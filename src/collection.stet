@@ -57,8 +57,8 @@ spec fn is_read_from(
   download: Download,
   window: Window,
 ) -> Bool {
-  if download is :file(contents, may_be_cut_off)
-      and meter_file.read(contents, gateway.meter_ids, window, may_be_cut_off) returns sent {
+  if download is :file(contents)
+      and meter_file.read(contents, gateway.meter_ids, window) returns sent {
     identical(file, sent)
   } else {
     file.meters.is_empty()
@@ -73,10 +73,8 @@ fn open(gateway: Gateway, download: Download, window: Window) -> (GatewayReport,
   name = gateway.name
   match download {
     :unreachable(reason) => without_file(name, :unreachable, reason)
-    :file(contents, may_be_cut_off) => {
-      file = meter_file.read(
-        contents, gateway.meter_ids, window, may_be_cut_off,
-      ) catch meter_file.NoHeader {} {
+    :file(contents) => {
+      file = meter_file.read(contents, gateway.meter_ids, window) catch meter_file.NoHeader {} {
         return without_file(name, :unreadable, "its file lacks the columns meter, start and wh")
       }
 

@@ -14,7 +14,7 @@ test "two gateways may use the same id for different meters" {
 }
 
 test "a gateway with no file, or one that isn't meter readings, is named with the reason" {
-  collection = collect(:unreachable("timed out"), :file(copy "<html>".bytes, false))
+  collection = collect(:unreachable("timed out"), :file(copy "<html>".bytes))
   expect collection.gateways == [
     GatewayReport { name: "north", status: :unreachable, problem: "timed out" },
     GatewayReport {

@@ -11,7 +11,7 @@ const max_gateways_at_once = 64
 // This has room for some 60,000 meters, and keeps a faulty gateway from filling the memory.
 const max_file_bytes = 256 << 20
 
-pub type Download = file(contents: List<u8>, may_be_cut_off: Bool) | unreachable(reason: Text)
+pub type Download = file(contents: List<u8>) | unreachable(reason: Text)
 
 shared port Polls = semaphore.Semaphore
 
@@ -59,16 +59,14 @@ fn wait_until(time: MonotonicTime) {
 pub fn fetch(gateway: Gateway, window: Window, patience: Patience) -> Download {
   // No gateway is marked unreachable without a call, or if the call brought its file.
   claim any web.Client.send(_, _, _) returned sent {
-    (result is :file(_, _)) == (sent is :response(response) and response.status == 200)
+    (result is :file(_)) == (sent is :response(response) and response.status == 200)
   }
 
   // A file is what that gateway's own address sent, and one call makes all of its attempts.
   claim web.Client.send.calls.size == 1
   claim before web.Client.send(client, _, _) { client.site == gateway.site }
   claim every web.Client.send(_, _, _) returned sent {
-    if sent is :response(response) and result is :file(contents, may_be_cut_off) {
-      contents == response.body and may_be_cut_off == response.maybe_truncated
-    }
+    if sent is :response(response) and result is :file(contents) { contents == response.body }
   }
 
   from = window.day.start_of(window.first())
@@ -82,7 +80,7 @@ pub fn fetch(gateway: Gateway, window: Window, patience: Patience) -> Download {
 
   match take outcome {
     :response(response) => if response.status == 200 {
-      :file(response.body, response.maybe_truncated)
+      :file(response.body)
     } else {
       :unreachable("it answered with status {response.status}")
     }

@@ -46,7 +46,7 @@ fn Outcome.pauses_ms(self) -> List<Int> {
   List.filled_by(@heard.size - 1, at => @heard[at + 1].at_ms - @heard[at].at_ms)
 }
 
-fn file(text: Str) -> Download { :file(copy text.bytes, false) }
+fn file(text: Str) -> Download { :file(copy text.bytes) }
 
 fn raw_reply(text: Str) -> List<Step> { [send(0, text), Step { action: :close }] }
 
@@ -230,7 +230,7 @@ test "a file with no length that stops in the middle of a line is asked for agai
   })
 
   expect outcome.heard.size == 2
-  expect outcome.downloads is [:file(contents, _)] and contents == whole.bytes
+  expect outcome.downloads == [file(whole)]
 }
 
 // ## Where a file ends
@@ -264,7 +264,7 @@ test "a file is taken exactly when it looks whole, however it's framed and where
   outcome = play([gateway_at("http://north:80")], (_, _) => ending.steps())
   if ending.looks_whole() {
     expect outcome.heard.size == 1
-    expect outcome.downloads is [:file(contents, _)] and contents == ending.body().bytes
+    expect outcome.downloads == [file(ending.body())]
   } else {
     expect outcome.heard.size == 3
     expect outcome.downloads is [:unreachable(problem)] and problem.contains("cut off")
@@ -289,7 +289,7 @@ test "files that are cut off share their attempts and waits with every other fai
   }
 
   if taken is some(at) and attempts[at] is :sends(ending) {
-    expect outcome.downloads is [:file(contents, _)] and contents == ending.body().bytes
+    expect outcome.downloads == [file(ending.body())]
   } else {
     [:unreachable(problem)] = outcome.downloads else panic("no file looked whole")
     if attempts[2] is :sends(_) { expect problem.contains("cut off") }

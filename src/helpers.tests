@@ -17,6 +17,4 @@ pub fn gateway_named(name: config.Name) -> Gateway {
   Gateway { name, site: web.site("http://gateway.example"), time_between_requests: 1s, meter_ids }
 }
 
-pub fn download_of(rows: [Str]) -> Download {
-  :file(concat(["meter,start,wh\n", rows.join("\n")]), false)
-}
+pub fn download_of(rows: [Str]) -> Download { :file(concat(["meter,start,wh\n", rows.join("\n")])) }

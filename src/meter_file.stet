@@ -37,16 +37,13 @@ pub table RowProblem | message: Str {
   off_interval       | "start isn't the start of a 15-minute interval"
   bad_energy         | "wh isn't a whole number that fits in 64 bits"
   conflict           | "another row has a different reading for that meter and interval"
-  cut_off            | "the file may have been cut off in this row"
 }
 
 pub data NoHeader {}
 
 // Reads the rows of the meters in `ids`. A bad row is counted and left out, so that one faulty
-// meter doesn't cost a whole substation's readings. `may_be_cut_off` says that nothing shows
-// whether all of `contents` arrived.
-pub fn read(contents: [u8], ids: Set<Text>, window: Window, may_be_cut_off: Bool) -> MeterFile
-    fails NoHeader {
+// meter doesn't cost a whole substation's readings.
+pub fn read(contents: [u8], ids: Set<Text>, window: Window) -> MeterFile fails NoHeader {
   claim if succeeds {
     every id: Text { result.meters.has(id) == ids.has(id) }
   }
@@ -56,8 +53,7 @@ pub fn read(contents: [u8], ids: Set<Text>, window: Window, may_be_cut_off: Bool
   var file = MeterFile.empty(), rows = csv.named_line_reader_with(options), line_number = 0
   for id in ids { file.meters[id] = Map() }
 
-  (whole_lines, partial_line) = split_off_partial_line(contents, may_be_cut_off)
-  for line in whole_lines.split('\n') {
+  for line in contents.split('\n') {
     line_number += 1
     var outcome = rows.add_line(text_of(line, rows.max_row_bytes))
 
@@ -83,26 +79,7 @@ pub fn read(contents: [u8], ids: Set<Text>, window: Window, may_be_cut_off: Bool
     if rows.names.count(name => name == column) != 1 { fail NoHeader {} }
   }
 
-  if not partial_line.is_empty() {
-    file.reject(line_number, :cut_off)
-
-    // The last cell may be just the beginning of some other id or time.
-    (whole_cells, _) = partial_line.cut_last(',')
-    file.doubt_damaged(whole_cells, rows.names, window)
-  }
-
   file
-}
-
-// A reading of 1200 that's cut to 12 would look like a real one, and show as a loss.
-fn split_off_partial_line(contents: [u8], may_be_cut_off: Bool) -> ([u8], [u8]) {
-  end = if may_be_cut_off {
-    contents.find_last('\n').map(at => at + 1) else 0
-  } else {
-    contents.size
-  }
-
-  (contents[..end], contents[end..])
 }
 
 // Of a line that's too long to be a row, this copies just enough to show that it is.

@@ -2,8 +2,8 @@ import ./helpers { sample_day }
 
 const listed: List<Text> = ["a", "b", "a,1", "M0", "M1", "M12"]
 
-fn read_text(text: [u8], may_be_cut_off: Bool = false, ids: [Text] = listed) -> MeterFile {
-  read(text, Set.of(ids), Window { day: sample_day(), margin: 2 }, may_be_cut_off)
+fn read_text(text: [u8], ids: [Text] = listed) -> MeterFile {
+  read(text, Set.of(ids), Window { day: sample_day(), margin: 2 })
 }
 
 fn read_rows(rows: [Str]) -> MeterFile { read_text("meter,start,wh\n{rows.join("\n")}") }
@@ -93,10 +93,10 @@ test "a row off the quarter hour casts doubt even if it's blank" {
   expect file.of("a") == [] and file.rejected_rows == 2
 }
 
-test "a reading isn't trusted because the row that disputes it is broken or cut off" {
+test "a reading isn't trusted because the row that disputes it is broken or unfinished" {
   ending = each("1,500\n", "\"1500\n", "15")
   text = "meter,start,wh\na,2027-01-06T00:00:00Z,5\na,2027-01-06T00:00:00Z,{ending}"
-  file = read_text(text, may_be_cut_off: true)
+  file = read_text(text)
   expect file.of("a") == [] and file.rejected_rows == 1
 }
 
@@ -106,22 +106,9 @@ test "a damaged line's meter and time are found by the header, in quotes or not"
   expect read_text("{good}{damaged}\r\n").of("a") == []
 }
 
-test "an id that's cut off isn't taken for a shorter one" {
-  text = "start,wh,meter\n2027-01-06T00:00:00Z,5,M1\n2027-01-06T00:00:00Z,7,M12\n"
-  expect read_text(text.trim_suffix("2\n"), may_be_cut_off: true).of("M1") == [(0, 5)]
-}
-
-test "wherever a file is cut off, no reading is changed" {
-  text = "meter,start,wh\na,2027-01-06T00:00:00Z,1200\na,2027-01-06T00:15:00Z,1200\n"
-  file = read_text(text.bytes[..each(15..=text.size)], may_be_cut_off: true)
-  expect file.of("a").all(((_, wh)) => wh == 1200)
-}
-
-test "a last row with no line ending is rejected only if the file may be cut off" {
-  text = "meter,start,wh\na,2027-01-06T00:00:00Z,12"
-  expect read_text(text).of("a") == [(0, 12)]
-  expect read_text(text, may_be_cut_off: true).first_rejection
-    == Rejection { line: 2, problem: :cut_off }
+test "the last row needs no line ending" {
+  file = read_text("meter,start,wh\na,2027-01-06T00:00:00Z,12")
+  expect file.of("a") == [(0, 12)] and file.rejected_rows == 0
 }
 
 test "a file without the header is refused" {
@@ -129,11 +116,10 @@ test "a file without the header is refused" {
   expect read_text(text) fails NoHeader {}
 }
 
-test "a file that lacks one column, or may be cut off in its header, is refused" {
+test "a file that lacks one column is refused" {
   expect read_text(
     each("start,wh\nb,1\n", "meter,wh\na,1\n", "meter,start\na,b\n")
   ) fails NoHeader {}
-  expect read_text("meter,start,wh", may_be_cut_off: true) fails NoHeader {}
 }
 
 test "a damaged row costs no other meter its readings" (junk: List<u8>) {
@@ -175,9 +161,8 @@ fn DrawnRow.line(self) -> List<u8> {
 }
 
 // A row that's on time and blank says nothing. There's a reading if the others are all on time and
-// all give one whole number, and the row that was cut off is about some other reading.
-fn model_reading(rows: [DrawnRow], cut_off: DrawnRow?, meter: Int, at: Int) -> Int? {
-  if cut_off is some(row) and row.meter == meter and row.at == at { return none }
+// all give one whole number.
+fn model_reading(rows: [DrawnRow], meter: Int, at: Int) -> Int? {
   said = rows
     .filter(row => row.meter == meter and row.at == at)
     .filter(row => row.is_late or row.value is not :blank)
@@ -187,16 +172,16 @@ fn model_reading(rows: [DrawnRow], cut_off: DrawnRow?, meter: Int, at: Int) -> I
 
 test "a file's readings match the model's, whatever the order of its rows" (
   rows: List<DrawnRow>,
-  cut_off: DrawnRow?,
+  has_last_ending: Bool,
 ) {
-  var text = concat(["meter,start,wh\n"])
-  for row in rows { text.append(concat([row.line(), "\n"])) }
-  if cut_off is some(row) { text.append(row.line()) }
+  var text = concat(["meter,start,wh"])
+  for row in rows { text.append(concat(["\n", row.line()])) }
+  if has_last_ending { text.push('\n') }
 
-  file = read_text(text, may_be_cut_off: true)
+  file = read_text(text)
   for meter in 0..2 {
     expect file.of("M{meter}")
-      == [0, 1].filter_map(at => model_reading(rows, cut_off, meter, at).map(wh => (at, wh)))
+      == [0, 1].filter_map(at => model_reading(rows, meter, at).map(wh => (at, wh)))
   }
 }
 
