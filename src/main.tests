@@ -496,6 +496,38 @@ test "a wrong command line exits with 2" {
   with_tool(() => { expect run_command(arguments).exit_code == 2 })
 }
 
+fn remove_feeders() {
+  text = read_file("config.json") else panic("the scene has a config")
+  (settings_and_gateways, _) = text.cut_text(`"feeders"`)
+  write_file("config.json", "{settings_and_gateways}\"feeders\": []\}")
+}
+
+// A run that's refused says why and exits with 2, without waiting or sending anything.
+fn expect_refusal(arguments: Str, message: Str) {
+  since = checkpoint()
+  (run, took_ms) = timed_run(arguments)
+  expect run.exit_code == 2 and run.stdout == "" and run.stderr.contains(message)
+  expect since.outgoing_calls("").is_empty() and took_ms < 100
+}
+
+test "a config with no feeders is refused" {
+  with_tool(() => {
+    set_pace("north", 86_400)
+    remove_feeders()
+    expect_refusal("config.json --date 2027-01-06", "the config has no feeders")
+  })
+}
+
+test "a day that hasn't begun is refused" {
+  (date, time_zone) =
+    each(("2072-01-06", "UTC"), ("2999-12-31", "Pacific/Kiritimati"), ("9999-12-31", "UTC"))
+  with_tool(() => {
+    set_pace("north", 86_400)
+    add_setting("\"time_zone\": \"{time_zone}\"")
+    expect_refusal("config.json --date {date}", "that day hasn't begun")
+  })
+}
+
 table ConfigMistake | from: Str                          | to: Str                          | message: Str {
   long_gap          | `: 2,`                             | `: 97,`                          | "max_gap_intervals"
   misspelled        | `: 2,`                             | `: 2, "loss_treshold_wh": 5,`    | "loss_treshold_wh"
@@ -538,8 +570,6 @@ test "a query doesn't make another gateway, and a run that's refused doesn't wai
   gateways = [("north", "g?station=1", daily), ("south", "g?station=2", daily)]
   with_tool(() => {
     write_file("config.json", offline_config(gateways))
-    (run, took_ms) = timed_run("config.json --date 2027-01-06")
-    expect run.exit_code == 2 and run.stdout == "" and run.stderr.contains("two gateways")
-    expect took_ms < 100
+    expect_refusal("config.json --date 2027-01-06", "two gateways")
   })
 }
