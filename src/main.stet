@@ -29,8 +29,9 @@ table Exit                   | code: u8 {
 
 fn Exit.with_message(self, message: LogLine) -> u8 { io.report(@code, "feeder-balance: {message}") }
 
-// Nothing reaches the network but the fetches and the upload, and only `reconcile` uploads.
+// Nothing reaches the network but the fetches and the upload, and only `reconcile` does either.
 claim never uses network except [gateways.fetch, reporting_server.upload]
+claim never uses gateways.fetch except [reconcile]
 claim never uses reporting_server.upload except [reconcile]
 
 fn reconcile(setup: Config, day: Day, began: MonotonicTime) -> Report {
@@ -110,6 +111,14 @@ fn chosen_day(date: time.Date?, local: zone.Zone, now: Moment) -> Day? {
 fn main() -> u8 {
   // A run doesn't start over, which would poll the gateways out of turn and upload a second report.
   claim reconcile.calls.size <= 1
+
+  // No report is made of nothing, since it could replace a good one or pass for one.
+  claim before reconcile(setup, day, _) {
+    not setup.feeders.is_empty() and any chosen_day(_, _, now) returned _ { day.start_of(0) <= now }
+  }
+
+  // A run that's refused sends nothing, and doesn't wait for a gateway's turn.
+  claim if result == Exit.bad_setup.code { reconcile never called }
 
   began = Clock.monotonic()
   options = cli.read<Options>("feeder-balance") catch e { return cli.report(e) }

@@ -528,6 +528,31 @@ test "a day that hasn't begun is refused" {
   })
 }
 
+// When 2027-03-28 begins. That night the clocks go forward in Berlin, and skip midnight in Beirut.
+table DayStart | time_zone: Str       | at: Str {
+  kiritimati   | "Pacific/Kiritimati" | "2027-03-27T10:00:00Z"
+  kathmandu    | "Asia/Kathmandu"     | "2027-03-27T18:15:00Z"
+  beirut       | "Asia/Beirut"        | "2027-03-27T22:00:00Z"
+  berlin       | "Europe/Berlin"      | "2027-03-27T23:00:00Z"
+  utc          | "UTC"                | "2027-03-28T00:00:00Z"
+  honolulu     | "Pacific/Honolulu"   | "2027-03-28T10:00:00Z"
+}
+
+test "a day is balanced from the moment that it begins in the config's time zone, and no sooner" {
+  (start, age) = (each(DayStart.all), each(0s - 500ms, 0s, 12h))
+  with_tool(() => {
+    add_setting("\"time_zone\": \"{start.time_zone}\"")
+    midnight = time.parse(start.at) else panic("that's a time")
+    scenarios.move_clock(midnight + age - Moment.from_ms(checkpoint().at))
+    if age < 0s {
+      expect_refusal("config.json --date 2027-03-28", "that day hasn't begun")
+    } else {
+      expect run_command("config.json --date 2027-03-28").exit_code == 0
+      expect last_upload().decoded().from == midnight
+    }
+  })
+}
+
 table ConfigMistake | from: Str                          | to: Str                          | message: Str {
   long_gap          | `: 2,`                             | `: 97,`                          | "max_gap_intervals"
   misspelled        | `: 2,`                             | `: 2, "loss_treshold_wh": 5,`    | "loss_treshold_wh"
