@@ -14,9 +14,8 @@
 - **Can a cell have a line break?** A row is taken to be one line, so that a stray quote can't swallow
   the rows after it. The price is that such a cell makes a bad row, and a line inside it that looks
   like a row is read as one, which could show a false loss.
-- **Should a poorer report replace a better one?** A run always uploads, even with every gateway
-  down, with no feeders, or for a day that isn't over. So a rerun can replace a full report with an
-  empty one, unless the server keeps both. The alternative is to refuse such runs.
+- **Should a poorer report replace a better one?** A run uploads even with every gateway down. So a
+  rerun can replace a full report with an empty one, unless the server keeps both.
 
 ## Rules that must always hold
 1. An interval is flagged as a loss only when every meter, the head too, has a real reading there.
@@ -31,6 +30,7 @@
 7. What's uploaded for a feeder is worked out from its own meters, each read from its own gateway.
 8. No run's report is dropped as a repeat of another run's.
 9. No reading comes from a file that was seen to be cut off.
+10. A run that's refused sends nothing.
 
 ## Other rules
 - A gap that crosses midnight is measured whole, but the report lists only the part inside the day.

@@ -40,13 +40,15 @@ gateway's time between requests has passed since the run began. These waits run 
 take nothing from a gateway's attempts or their time. Runs that overlap aren't paced against each
 other, so let one end before you start the next.
 
+A day begins by the config's time zone, and one that's under way can be balanced.
+
 It prints a line for each feeder, and one for each gateway that had a problem.
 
 | Exit code | Meaning |
 |-|-|
 | 0 | The report was uploaded, whether or not it has losses |
 | 1 | It was uploaded, but a gateway was unreachable or its file was unreadable |
-| 2 | The command line or the config is wrong, and nothing was sent |
+| 2 | The command line or the config is wrong, there are no feeders, or the day hasn't begun. Nothing was sent |
 | 3 | It wasn't uploaded. Run it again with `--date` |
 | 4 | The server didn't confirm the upload, so it may or may not have the report |
 | 101, 141 | The summary couldn't be printed after the upload, or the pipe was closed. A bug gives 101 too |

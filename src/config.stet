@@ -18,6 +18,7 @@ pub type Config {
   pub readonly gateways: List<Gateway>,
   pub readonly feeders: List<Feeder>,
 }
+  claim not @feeders.is_empty()
   // No gateway's file can take another's place.
   claim have_own_names(@gateways)
   claim every feeder in @feeders { is_well_formed(feeder, @gateways) }
@@ -161,9 +162,12 @@ fn plain_address(site: web.Site) -> Text? {
 }
 
 fn check_feeders(feeders: [Feeder], gateways: [Gateway]) {
+  claim if succeeds { not feeders.is_empty() }
   claim if succeeds {
     every feeder in feeders { is_well_formed(feeder, gateways) }
   }
+
+  if feeders.is_empty() { fail Mistake { message: "the config has no feeders" } }
 
   gateway_names = Set.of(gateways.map(gateway => gateway.name))
   if first_repeat(feeders.map(feeder => feeder.name)) is some(name) {

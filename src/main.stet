@@ -5,7 +5,7 @@ import settings
 import time
 import zone
 import ./collection { Collection }
-import ./config { Config }
+import ./config { Config, Mistake }
 import ./day { Day, Window }
 import ./gateways
 import ./report { Report }
@@ -104,8 +104,11 @@ fn print_summary(uploaded: Report) {
   }
 }
 
-fn chosen_day(date: time.Date?, local: zone.Zone, now: Moment) -> Day? {
-  Day.of(date else try local.to_local(now).date.plus_days(-1), local)
+fn chosen_day(given: time.Date?, local: zone.Zone, now: Moment) -> Day fails Mistake {
+  date = given else local.to_local(now).date.plus_days(-1) else panic("today has a yesterday")
+  if local.start_of_day(date) > now { fail Mistake { message: "that day hasn't begun" } }
+  Day.of(date, local)
+    else fail Mistake { message: "that date doesn't divide into 15-minute intervals" }
 }
 
 fn main() -> u8 {
@@ -126,8 +129,9 @@ fn main() -> u8 {
     return Exit.bad_setup.with_message("{e}")
   }
 
-  day = chosen_day(options.date, setup.time_zone, Clock.now())
-    else return Exit.bad_setup.with_message("that date doesn't divide into 15-minute intervals")
+  day = chosen_day(options.date, setup.time_zone, Clock.now()) catch e {
+    return Exit.bad_setup.with_message("{e}")
+  }
 
   uploaded = reconcile(setup, day, began) catch e {
     if e.had_no_effect() {
