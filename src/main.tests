@@ -308,6 +308,16 @@ test "a gateway has 30 seconds to answer, unless the config says otherwise" {
   })
 }
 
+test "a gateway that stalls in mid-file is explained by the config's timeout" {
+  problem = "no whole answer within timeout_seconds"
+  with_tool(() => {
+    add_setting(`"timeout_seconds": 2`)
+    set_peer_behavior("south", Behavior { send_duration: 1m })
+    expect run_command("config.json").stdout.contains("gateway south: unreachable ({problem})\n")
+    expect last_upload().decoded().gateways[1].problem == problem
+  })
+}
+
 test "the upload waits for the slowest gateway" {
   with_tool(() => {
     add_setting(`"timeout_seconds": 120`)
