@@ -307,3 +307,59 @@ test "an error page with no length isn't taken for a file that's cut off" {
   expect outcome.downloads == [:unreachable("it answered with status 404")]
   expect outcome.heard.size == 1
 }
+
+// ## Running out of time
+
+const out_of_time: Download = :unreachable("no whole answer within timeout_seconds")
+
+// What a gateway sends before it goes quiet.
+table Stall   | text: Str {
+  at_once     | ""
+  in_headers  | "HTTP/1.1 200 OK\r\ncontent-le"
+  with_length | "HTTP/1.1 200 OK\r\ncontent-length: 9\r\n\r\nro"
+  in_chunk    | "HTTP/1.1 200 OK\r\ntransfer-encoding: chunked\r\n\r\n9\r\nro"
+  in_line     | "HTTP/1.1 200 OK\r\n\r\nro"
+  after_line  | "HTTP/1.1 200 OK\r\n\r\nrows\n"
+  in_redirect | "HTTP/1.1 301 Moved\r\ncontent-length: 9\r\n\r\nro"
+  in_refusal  | "HTTP/1.1 404 No\r\ncontent-length: 9\r\n\r\nro"
+  in_conflict | "HTTP/1.1 409 No\r\ncontent-length: 9\r\n\r\nro"
+  in_error    | "HTTP/1.1 503 Busy\r\ncontent-length: 9\r\n\r\nro"
+}
+
+test "wherever the last attempt stalls, and whatever came before, the timeout is named" {
+  (earlier, stall) = (each(Fault.all), each(Stall.all))
+  outcome = play([gateway_at("http://north:80")], (_, count) => {
+    if count < 3 { earlier.steps() } else { [send(0, stall.text)] }
+  })
+
+  expect outcome.downloads == [out_of_time] and outcome.heard.size == 3
+}
+
+test "if the last attempt can't connect in time, the timeout is named, whatever came before" {
+  (earlier, first_dial) = (each(Fault.all), each(fake_net.ConnectOutcome.delay(0), :silent))
+  setup = Setup { dials: [first_dial, :silent] }
+  outcome = play_with(setup, [gateway_at("http://north:80")], (_, _) => earlier.steps())
+  expect outcome.downloads == [out_of_time]
+}
+
+// The three attempts have 216 seconds in all, so this wait leaves the next one 6.
+test "the timeout is named if a Retry-After left the last attempt only part of its time" {
+  (stall, dial) = (each(Stall.all), each(fake_net.ConnectOutcome.delay(0), :silent))
+  setup = Setup { dials: [:delay(0), dial] }
+  outcome = play_with(setup, [gateway_at("http://north:80")], (_, count) => {
+    if count == 1 { busy_for(210) } else { [send(0, stall.text)] }
+  })
+
+  expect outcome.downloads == [out_of_time]
+}
+
+test "an earlier timeout isn't named if the last attempt failed in some other way" {
+  (fault, first_dial) = (each(Fault.all), each(fake_net.ConnectOutcome.delay(0), :silent))
+  setup = Setup { dials: [first_dial, :delay(0)] }
+  outcome = play_with(setup, [gateway_at("http://north:80")], (_, count) => {
+    if count == 1 { [] } else { fault.steps() }
+  })
+
+  expect outcome.downloads is [:unreachable(_)]
+  expect (outcome.downloads == [out_of_time]) == (fault is :silence)
+}
