@@ -56,6 +56,8 @@
   Redirects aren't followed.
 - A gateway's time between requests counts from the end of one attempt to the start of the next. If
   it's above 2 seconds, the waits double from there, and if it's above a minute, every wait is that.
+- If a gateway's last attempts couldn't connect, and not for lack of time, its problem is that of the
+  last one that did.
 - A Retry-After is obeyed, unless it goes past the time that all of a gateway's attempts may take.
   That gateway is then unreachable.
 - A file of over 256 MiB marks its gateway unreachable. Up to 64 gateways are polled at once. One

@@ -42,7 +42,8 @@ other, so let one end before you start the next.
 
 A day begins by the config's time zone, and one that's under way can be balanced.
 
-It prints a line for each feeder, and one for each gateway that had a problem.
+It prints a line for each feeder, and one for each gateway that had a problem. If a gateway's last
+attempt ran out of time, its problem is "no whole answer within timeout_seconds".
 
 | Exit code | Meaning |
 |-|-|

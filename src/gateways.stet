@@ -74,16 +74,16 @@ pub fn fetch(gateway: Gateway, window: Window, patience: Patience) -> Download {
 
   // On a kept connection, the client may repeat a request at once, without waiting for its turn.
   call = web.Request { headers: [("connection", "close")], max_body: max_file_bytes }
-  outcome = with web.Http = AttemptCheck {} {
+  var check = AttemptCheck {}
+  outcome = with web.Http = edit check {
     client_for(gateway, patience).send("/intervals.csv?from={from}&to={to}", call)
   }
 
   match take outcome {
-    :response(response) => if response.status == 200 {
-      :file(response.body)
-    } else {
-      :unreachable("it answered with status {response.status}")
-    }
+    :response(response) if response.status == 200 => :file(response.body)
+    failed if check.last_timed_out or is_timeout(failed) =>
+      :unreachable("no whole answer within timeout_seconds")
+    :response(response) => :unreachable("it answered with status {response.status}")
     :truncated(200, :ended_early) => :unreachable("its file was cut off")
     :truncated(200, :unmarked_end) => :unreachable(
       "its file may have been cut off: it has no length, and TLS wasn't closed cleanly"
@@ -93,19 +93,29 @@ pub fn fetch(gateway: Gateway, window: Window, patience: Patience) -> Download {
 }
 
 // Sees each attempt's answer before the client decides whether to try again.
-type AttemptCheck {}
+type AttemptCheck {
+  // The client doesn't tell of a last attempt that never connected, if an earlier one did.
+  last_timed_out: Bool = false,
+}
 
 AttemptCheck is web.Http {
-  fn send(self, url: Url, via: web.Route, request: web.Request) -> web.Http.send {
+  fn send(edit self, url: Url, via: web.Route, request: web.Request) -> web.Http.send {
     // A file with neither a length nor chunks gets through only if it ends with a whole line.
     claim if result is :ok(:response(file)) and file.status == 200 and file.maybe_truncated {
       file.body.size > 0 and file.body[file.body.size - 1] == '\n'
     }
 
-    match take web.Http.send(url, via, request) {
+    answer = web.Http.send(url, via, request)
+    @last_timed_out = match answer {
+      :ok(outcome) => is_timeout(outcome)
+      :timed_out => true
+      :canceled | :malformed => false
+    }
+
+    match take answer {
       // The client takes this for a broken connection.
       :ok(:response(response)) if is_cut_off(response) => :ok(:truncated(200, :ended_early))
-      answer => answer
+      other => other
     }
   }
 
@@ -131,6 +141,12 @@ AttemptCheck is web.Http {
 // With neither a length nor chunks, the last line ending is the only sign that a file is whole.
 fn is_cut_off(response: web.Response) -> Bool {
   response.status == 200 and response.maybe_truncated and response.body.last() != '\n'
+}
+
+fn is_timeout(outcome: web.SendResult) -> Bool {
+  outcome is :timed_out
+    | :not_sent(:timed_out)
+    | :truncated(_, :timed_out | :stalled | :out_of_time)
 }
 
 fn client_for(gateway: Gateway, patience: Patience) -> web.Client {
