@@ -1,21 +1,7 @@
 # Notes
 
 ## Open questions
-- **What do the gateways and the reporting server speak?** SPEC.md gives no formats, addresses or
-  sign-in. The ones in README.md are this program's own, and it sends no credentials.
-- **Is a reading an interval's energy, or a register's running total?** It's taken as the energy of
-  the 15 minutes that begin at its time. Every reading in a file counts as real, so a gateway that
-  makes its own estimates has to leave them out.
-- **How large must a balance be to count as a loss?** Every line loses a little, but SPEC.md gives no
-  tolerance. So any balance above 0 Wh is a loss, unless the config sets a threshold.
-- **What counts as one gateway?** Each address is paced on its own. So two paths on one host, or two
-  names for one machine, are polled at once, while two addresses that differ only in their query,
-  such as `?station=1` and `?station=2`, are refused. Pacing by host would allow those, but be slower.
-- **Can a cell have a line break?** A row is taken to be one line, so that a stray quote can't swallow
-  the rows after it. The price is that such a cell makes a bad row, and a line inside it that looks
-  like a row is read as one, which could show a false loss.
-- **Should a poorer report replace a better one?** A run uploads even with every gateway down. So a
-  rerun can replace a full report with an empty one, unless the server keeps both.
+None.
 
 ## Rules that must always hold
 1. An interval is flagged as a loss only when every meter, the head too, has a real reading there.
@@ -33,6 +19,8 @@
 10. A run that's refused sends nothing.
 
 ## Other rules
+- Every reading in a file counts as real, so a gateway that makes its own estimates has to leave
+  them out.
 - A gap that crosses midnight is measured whole, but the report lists only the part inside the day.
   One with no reading on a side, as when the day isn't over, isn't filled.
 - A filled value is rounded to the nearest watt-hour, and a half upward.
@@ -62,6 +50,7 @@
   That gateway is then unreachable.
 - A file of over 256 MiB marks its gateway unreachable. Up to 64 gateways are polled at once. One
   that's waiting to make its first request isn't among them.
+- A run uploads even with every gateway down, since the report must name them.
 - Each run uploads under a new idempotency key, so the server should keep the latest report for a
   date.
 - A server that accepts the upload but is seen to stop reading it hasn't confirmed it, so the exit
@@ -71,5 +60,6 @@
   feeders with one name, or a feeder with no downstream meter, with a meter twice or with an unknown
   gateway. A meter may be on several feeders, as the head of a branch is. A timeout or a time between
   requests is at most a day.
-- Two addresses are the same if they differ only in the host's case, a default port, escapes, a
-  closing slash or a query.
+- Each address is one gateway, and is paced on its own, even if two lead to one machine. Two
+  addresses are the same if they differ only in the host's case, a default port, escapes, a closing
+  slash or a query.

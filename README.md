@@ -55,12 +55,18 @@ attempt ran out of time, its problem is "no whole answer within timeout_seconds"
 | 101, 141 | The summary couldn't be printed after the upload, or the pipe was closed. A bug gives 101 too |
 
 ## What it reads and sends
+There's no sign-in, at a gateway or at the reporting server.
+
 Each gateway gets `GET URL/intervals.csv?from=TIME&to=TIME`, which covers the day and
 `max_gap_intervals` more on each side. It answers with CSV, in which `start` is an RFC 3339 time, and
 `wh` is the interval's energy in whole watt-hours, negative for export:
 
     meter,start,wh
     H1,2027-01-06T00:00:00Z,1250
+
+A row is one line, so that a stray quote can't swallow the rows after it. A gateway therefore mustn't
+put a line break in a cell, even a quoted one. That makes a bad row, and a line inside the cell that
+looks like a row is read as one, which could show a false loss.
 
 A file that comes with neither a length nor chunks has to end with a line ending. If it doesn't, or
 is empty, it counts as a broken connection: none of its rows is used, and it's retried like any other
@@ -106,6 +112,11 @@ Proved, for any readings:
   That succeeds exactly when the server accepted the post and wasn't seen to leave part of it unread.
 - A config that's accepted has no two gateways with one name, and no feeder with a meter twice or at
   an unknown gateway. Each feeder's meters are among those that are read from their gateway's file.
+- No gateway is polled and no report is made unless the config has a feeder and the day has begun.
+  A run that exits with 2 has sent nothing.
+- A gateway's first request waits until its time between requests has passed since the run began.
+- An attempt that brings a file with neither a length nor chunks is passed on as a file only if that
+  ends with a line ending.
 
 Where the proofs stop:
 - They begin at a file's rows. A row can only give a reading to the meter that it names, in the
@@ -116,7 +127,8 @@ Where the proofs stop:
 - Splitting a file into rows, and passing each one on, are only tested. So is finding the meter and
   time in a line that isn't CSV, though it's proved that doing so can only take readings away.
 - They end where the post is handed to the HTTP client, and don't say that an upload succeeds.
-- They take the config's values and the day as given, and assume the claims of Stet's own libraries.
+- They take the config's values, the day, the time now and the time that the run began as given, and
+  assume the claims of Stet's own libraries.
 
 Only tested:
 - Reading the config, refusing two gateways at one address, and finding the day in a time zone.
@@ -126,7 +138,12 @@ Only tested:
   problem, have examples.
 - The path and the times that a gateway is asked for, the CSV's header and the JSON's field names.
 - That a feeder's list of gaps has none twice.
-- Retries, with every status from 201 to 599, and pacing, with generated faults and slow connections.
+- Retries, with every status from 201 to 599, and the pace between attempts and between runs, with
+  generated faults and slow connections. That the first waits run side by side.
+- That a file that's cut off is retried and never read, with a cut at each byte, and that other files
+  are taken. A file that's cut off over https has no test.
+- That a timeout is named, wherever the last attempt stalls.
+- That a day is refused until just the moment that it begins, in six time zones.
 - That each run's key is new and its retries share it, against a server that drops a repeated key.
 - The summary and the exit codes, against fake servers and simulated faults.
 - Size: a gateway with 60,000 meters takes about 5 seconds and 530 MB. Every gateway's file is held
