@@ -33,11 +33,11 @@ None.
 - A bad row is left out and counted, the first is explained, and the exit code stays 0. If its
   meter and time can be read, that meter has no reading in that interval, whatever other rows say.
   That covers a `wh` that isn't a 64-bit whole number, a time off the quarter hour, even with a blank
-  `wh`, and two rows that disagree. It also covers a line that isn't valid CSV, whose meter and time are
-  looked for between its commas. Such a line is counted whichever meter it names.
-  A row that's simply repeated counts once.
-- A gateway's problem says "cut off" whenever the connection broke in its file, even one that has a
-  length or chunks.
+  `wh`, and two rows that disagree. It also covers a line that isn't valid CSV, whose meter and time
+  are looked for between its commas. Such a line is counted whichever meter it names. A row that's
+  simply repeated counts once.
+- A gateway's problem says "cut off" whenever its last attempt broke off in the file, even one that
+  has a length or chunks.
 - Silence, a broken connection and the statuses 408, 429, 500, 502, 503 and 504 are retried, after
   waits that double from about 2 seconds up to a minute. Any other status but 200 marks a gateway
   unreachable at once, as does an untrusted certificate, or an error with `x-should-retry: false`.

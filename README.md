@@ -115,8 +115,8 @@ Proved, for any readings:
 - No gateway is polled and no report is made unless the config has a feeder and the day has begun.
   A run that exits with 2 has sent nothing.
 - A gateway's first request waits until its time between requests has passed since the run began.
-- An attempt that brings a file with neither a length nor chunks is passed on as a file only if that
-  ends with a line ending.
+- The check on an attempt lets a file with neither a length nor chunks through only if it ends with a
+  line ending. That every attempt goes through that check is only tested.
 
 Where the proofs stop:
 - They begin at a file's rows. A row can only give a reading to the meter that it names, in the

@@ -31,8 +31,11 @@ fn Exit.with_message(self, message: LogLine) -> u8 { io.report(@code, "feeder-ba
 
 // Nothing reaches the network but the fetches and the upload, and only `reconcile` does either.
 claim never uses network except [gateways.fetch, reporting_server.upload]
-claim never uses gateways.fetch except [reconcile]
+claim never uses gateways.fetch_all except [reconcile]
 claim never uses reporting_server.upload except [reconcile]
+
+// No fetch skips the wait for its gateway's first turn.
+claim never uses gateways.fetch except [gateways.fetch_all]
 
 fn reconcile(setup: Config, day: Day, began: MonotonicTime) -> Report {
   // The report is uploaded only after every gateway's file has been fetched or marked unreachable.
