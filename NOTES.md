@@ -17,6 +17,11 @@ None.
 8. No run's report is dropped as a repeat of another run's.
 9. No reading comes from a file that was seen to be cut off.
 10. A run that's refused sends nothing.
+11. Expected energy can clear an interval, and can never accuse one. It's never negative, and
+    expected plus unexplained is exactly the balance, with no overflow.
+12. Every feeder with a loss is ranked once, worst first, by real readings alone.
+13. A feeder with neither `line_loss_percent` nor `unmetered` has no expected energy, so all of its
+    balance is unexplained.
 
 ## Other rules
 - Every reading in a file counts as real, so a gateway that makes its own estimates has to leave
@@ -24,8 +29,16 @@ None.
 - A gap that crosses midnight is measured whole, but the report lists only the part inside the day.
   One with no reading on a side, as when the day isn't over, isn't filled.
 - A filled value is rounded to the nearest watt-hour, and a half upward.
-- A feeder's totals cover only the intervals in which every reading is real. `loss_wh` adds up the
-  whole balance of each loss, and a negative balance doesn't offset it.
+- A feeder's totals cover only the intervals in which every reading is real. `loss_wh` adds up all of
+  each loss's unexplained energy, and a negative figure in another interval doesn't offset it.
+- The line loss is rounded up in each interval, and not once for the day. In an estimated interval
+  it's a share of the head's energy even if that was interpolated.
+- A load's `from` and `to` are spelled just as HH:MM, and its `wh` is at most 2^63 - 1. Loads that
+  overlap add up. No setting of a feeder or a load may be null.
+- When the clocks go back, a load is on both times that the clock shows its hours. It isn't on in
+  hours that the clock skips.
+- A meter whose only readings are on the days before and after is silent, even if the whole day was
+  filled from them. So is one whose rows in the day are all blank or bad.
 - A file's rows and columns may come in any order. Other columns, meters that no feeder lists and
   rows outside the requested time are ignored. A blank `wh` is no reading.
 - A file is unreadable unless it has `meter`, `start` and `wh` once each, spelled just so. Those
