@@ -8,6 +8,7 @@ import url as urls
 import web
 import zone
 import ./balance { Rules, Threshold }
+import ./expected { LineLoss }
 import ./gaps { MaxGap }
 
 pub type Config {
@@ -66,7 +67,9 @@ pub fn Patience.retry(self) -> web.Retry {
 // `meter_ids` has the ids of its meters that are on a feeder.
 pub data Gateway { name: Name, site: web.Site, time_between_requests: Wait, meter_ids: Set<Text> }
 
-pub data Feeder is Json { name: Name, head: Meter, downstream: Meters }
+pub data Feeder { name: Name, head: Meter, downstream: Meters, line_loss: LineLoss = LineLoss {} }
+
+pub Feeder is Json { line_loss as "line_loss_percent" }
 
 // An id is only unique within its gateway.
 pub data Meter is Json { gateway: Name, id: Name }

@@ -81,8 +81,8 @@ fn Upload.loss_rows(self) -> List<Text> {
   @intervals.lines().filter(row => row.contains(",loss,")).map(row => "{row}")
 }
 
-const elm_loss = "elm,2027-02-28T12:00:00.000Z,loss,150,100,50,0,0"
-const oak_loss = "oak,2027-02-28T13:00:00.000Z,loss,207,200,7,0,0"
+const elm_loss = "elm,2027-02-28T12:00:00.000Z,loss,150,100,50,0,0,0,50"
+const oak_loss = "oak,2027-02-28T13:00:00.000Z,loss,207,200,7,0,0,0,7"
 
 // ## Running the tool
 
@@ -122,6 +122,11 @@ fn edit_config(from: Str, to: Str) {
 }
 
 fn add_setting(member: Str) { edit_config(`"gateways"`, "{member}, \"gateways\"") }
+
+fn add_to_feeder(feeder: Str, members: Str) {
+  name = "\"name\": \"{feeder}\""
+  edit_config(name, "{name}, {members}")
+}
 
 fn set_pace(gateway: Str, seconds: Int) {
   name = "\"name\": \"{gateway}\""
@@ -189,13 +194,25 @@ test "the config's threshold and gap limit are used" {
   })
 }
 
+test "a feeder's line loss is allowed for, on that feeder alone" {
+  with_tool(() => {
+    add_to_feeder("elm", `"line_loss_percent": 4.35`)
+    expect run_command("config.json").stdout.contains("feeder elm: 43 Wh lost in 1 interval, ")
+    expect last_upload().loss_rows()
+      == ["elm,2027-02-28T12:00:00.000Z,loss,150,100,50,0,0,7,43", oak_loss]
+
+    edit_config("4.35", "33")
+    expect run_command("config.json").exit_code == 0 and last_upload().loss_rows() == [oak_loss]
+  })
+}
+
 test "by default the day is UTC's, in summer too, and 1 Wh is a loss that no surplus offsets" {
   rows = "meter,start,wh\nM1,2026-07-01T00:00:00Z,199\nM1,2026-07-01T00:15:00Z,900\n"
   with_tool(() => {
     set_peer_behavior("south", Behavior { body: rows })
     run = run_command("config.json --date 2026-07-01")
     expect run.stdout.contains("feeder oak: 1 Wh lost in 1 interval, 0 estimated, 94 incomplete")
-    expect last_upload().loss_rows().last() == "oak,2026-07-01T00:00:00.000Z,loss,200,199,1,0,0"
+    expect last_upload().loss_rows().last() == "oak,2026-07-01T00:00:00.000Z,loss,200,199,1,0,0,0,1"
     expect "{last_upload().decoded().from}" == "2026-07-01T00:00:00.000Z"
   })
 }
@@ -589,6 +606,15 @@ test "a mistake in the config is named, and exits with 2" {
     edit_config(mistake.from, mistake.to)
     run = run_command("config.json")
     expect run.exit_code == 2 and run.stderr.contains(mistake.message)
+  })
+}
+
+test "a line loss that isn't 0 to 100 in steps of 0.01 is refused by its key" {
+  value = each("100.01", "4.355", "-0.01", "1e30", "4.3500000000000000001", `"4.35"`, "null", "[]")
+  with_tool(() => {
+    set_pace("north", 86_400)
+    add_to_feeder(each("elm", "oak"), "\"line_loss_percent\": {value}")
+    expect_refusal("config.json --date 2027-01-06", "line_loss_percent")
   })
 }
 

@@ -8,6 +8,7 @@ import ./balance { Interval, Rules, Totals }
 import ./collection { Collection, GatewayReport }
 import ./config { Feeder, Meter }
 import ./day { Day }
+import ./expected { Allowance }
 import ./gaps { Gap }
 
 pub data Report is Json {
@@ -29,14 +30,14 @@ pub data FeederReport is Json {
 }
 
 pub data Counts is Json { loss: Int, no_loss: Int, estimated: Int, incomplete: Int }
-pub data Loss is Json { start: Moment, balance_wh: i128 }
+pub data Loss is Json { start: Moment, balance_wh: i128, unexplained_wh: i128 }
 pub data MeterGap is Json { meter: Meter, from: Moment, to: Moment, is_filled: Bool }
 
 pub data Documents { report: Report, intervals_csv: Text }
 
 const columns: List<Text> = [
   "feeder", "start", "status", "head_wh", "downstream_wh", "balance_wh", "interpolated_meters",
-  "missing_meters",
+  "missing_meters", "expected_wh", "unexplained_wh",
 ]
 
 pub fn write(feeders: [Feeder], collected: Collection, day: Day, rules: Rules) -> Documents {
@@ -75,7 +76,8 @@ fn intervals_of(feeder: Feeder, collected: Collection, day: Day, rules: Rules) -
 
   head = collected.readings_of(feeder.head)
   downstream = feeder.downstream.map(meter => collected.readings_of(meter))
-  List.filled_by(day.size, at => balance.interval_at(head, downstream, at, rules))
+  allowance = Allowance { line_loss: feeder.line_loss }
+  List.filled_by(day.size, at => balance.interval_at(head, downstream, at, rules, allowance))
 }
 
 fn report_on(
@@ -132,6 +134,11 @@ fn csv_row(feeder: Feeder, start: Moment, interval: Interval) -> List<Text> {
   })
 
   cells.append(["{interval.interpolated_meters}", "{interval.missing_meters}"])
+  cells.append(match interval.balance {
+    some(sums) => ["{sums.expected_wh}", "{sums.unexplained_wh}"]
+    none => ["", ""]
+  })
+
   cells
 }
 
@@ -156,7 +163,11 @@ fn losses_in(intervals: [Interval], day: Day) -> List<Loss> {
   var losses = List<Loss>()
   for at, interval in intervals {
     if interval.status is :loss and interval.balance is some(sums) {
-      losses.push(Loss { start: day.start_of(at), balance_wh: sums.balance_wh })
+      losses.push(Loss {
+        start: day.start_of(at),
+        balance_wh: sums.balance_wh,
+        unexplained_wh: sums.unexplained_wh,
+      })
     }
   }
 

@@ -1,8 +1,14 @@
 import ./day { Window }
+import ./expected { LineLoss, Percent }
 import ./helpers { download_of, gateway_named, sample_day }
 
 // `series` has the head's readings and then each downstream meter's, from the interval `first` on.
-fn documents_for(series: [List<Int?>], first: Int, rules: Rules) -> Documents {
+fn documents_for(
+  series: [List<Int?>],
+  first: Int,
+  rules: Rules,
+  percent: Percent = 0,
+) -> Documents {
   day = sample_day()
   var rows = List<Text>()
   for number, readings in series {
@@ -14,7 +20,13 @@ fn documents_for(series: [List<Int?>], first: Int, rules: Rules) -> Documents {
   window = Window { day, margin: u8(rules.max_gap) }
   collected = Collection.of([gateway_named("north")], [download_of([rows.join("\n")])], window)
   meters = List.filled_by(series.size, number => Meter { gateway: "north", id: "M{number}" })
-  feeder = Feeder { name: "elm", head: meters[0], downstream: copy meters[1..] }
+  feeder = Feeder {
+    name: "elm",
+    head: meters[0],
+    downstream: copy meters[1..],
+    line_loss: LineLoss { percent },
+  }
+
   write([feeder], collected, day, rules)
 }
 
@@ -25,12 +37,13 @@ test "the report and the CSV of a day with each kind of interval" {
   lines = documents.intervals_csv.lines()
   expect lines.size == 97
   expect lines[..6] == [
-    "feeder,start,status,head_wh,downstream_wh,balance_wh,interpolated_meters,missing_meters",
-    "elm,2027-01-06T00:00:00.000Z,no_loss,100,100,0,0,0",
-    "elm,2027-01-06T00:15:00.000Z,loss,130,100,30,0,0",
-    "elm,2027-01-06T00:30:00.000Z,estimated,500,95,405,1,0",
-    "elm,2027-01-06T00:45:00.000Z,no_loss,100,90,10,0,0",
-    "elm,2027-01-06T01:00:00.000Z,incomplete,,,,0,1",
+    "feeder,start,status,head_wh,downstream_wh,balance_wh,interpolated_meters,missing_meters,"
+      + "expected_wh,unexplained_wh",
+    "elm,2027-01-06T00:00:00.000Z,no_loss,100,100,0,0,0,0,0",
+    "elm,2027-01-06T00:15:00.000Z,loss,130,100,30,0,0,0,30",
+    "elm,2027-01-06T00:30:00.000Z,estimated,500,95,405,1,0,0,405",
+    "elm,2027-01-06T00:45:00.000Z,no_loss,100,90,10,0,0,0,10",
+    "elm,2027-01-06T01:00:00.000Z,incomplete,,,,0,1,,",
   ]
 
   expected = `
@@ -38,8 +51,9 @@ test "the report and the CSV of a day with each kind of interval" {
     "max_gap_intervals":1,"loss_threshold_wh":10,
     "gateways":[{"name":"north","status":"fetched","rejected_rows":0}],
     "feeders":[{"name":"elm","intervals":{"loss":1,"no_loss":2,"estimated":1,"incomplete":92},
-    "totals":{"head_wh":"330","downstream_wh":"290","balance_wh":"40","loss_wh":"30"},
-    "losses":[{"start":"2027-01-06T00:15:00.000Z","balance_wh":"30"}],
+    "totals":{"head_wh":"330","downstream_wh":"290","balance_wh":"40","loss_wh":"30",
+    "expected_wh":"0","unexplained_wh":"40"},
+    "losses":[{"start":"2027-01-06T00:15:00.000Z","balance_wh":"30","unexplained_wh":"30"}],
     "gaps":[{"meter":{"gateway":"north","id":"M1"},
     "from":"2027-01-06T00:30:00.000Z","to":"2027-01-06T00:45:00.000Z","is_filled":true},
     {"meter":{"gateway":"north","id":"M1"},
@@ -63,22 +77,31 @@ fn model_energy(readings: [Int?], at: Int, max_gap: Int) -> Int? {
   (F64(first) + F64((last - first) * (at - left)) / F64(right - left) + 0.5).floor().to_int()
 }
 
-fn model_cells(series: [List<Int?>], at: Int, rules: Rules) -> Text {
+// Counts up to the first whole watt-hour that covers the share.
+fn model_line_loss(head_wh: Int, percent: Percent) -> Int {
+  var wh = 0
+  while wh * 10_000 < head_wh.abs() * percent.units { wh += 1 }
+  wh
+}
+
+fn model_cells(series: [List<Int?>], at: Int, rules: Rules, percent: Percent) -> Text {
   energies = series.filter_map(readings => model_energy(readings, at, rules.max_gap))
   real = series.count(readings => readings.get(at) is some(some(_)))
   counts = "{energies.size - real},{series.size - energies.size}"
-  if energies.size < series.size { return "incomplete,,,,{counts}" }
+  if energies.size < series.size { return "incomplete,,,,{counts},," }
 
   used = energies[1..].sum()
+  expected_wh = model_line_loss(energies[0], percent)
+  unexplained_wh = energies[0] - used - expected_wh
   status = if real < series.size {
     "estimated"
-  } else if energies[0] - used > rules.loss_threshold_wh {
+  } else if unexplained_wh > rules.loss_threshold_wh {
     "loss"
   } else {
     "no_loss"
   }
 
-  "{status},{energies[0]},{used},{energies[0] - used},{counts}"
+  "{status},{energies[0]},{used},{energies[0] - used},{counts},{expected_wh},{unexplained_wh}"
 }
 
 test "from file to CSV, it matches the model across each midnight" (
@@ -86,13 +109,14 @@ test "from file to CSV, it matches the model across each midnight" (
   max_gap: Small,
   threshold: Small,
   is_evening: Bool,
+  percent: Percent,
 ) {
   series = drawn.map(readings => readings.map(reading => reading.map(wh => Int(wh))))
   first = if is_evening { 90 } else { -6 }
   rules = Rules { max_gap, loss_threshold_wh: threshold }
-  documents = documents_for(series, first, rules)
+  documents = documents_for(series, first, rules, percent)
 
-  expected = List.filled_by(96, at => model_cells(series, at - first, rules))
+  expected = List.filled_by(96, at => model_cells(series, at - first, rules, percent))
   rows = documents.intervals_csv.lines()[1..]
   expect rows.map(row => row.split(',').list()[2..].join(",")) == expected
   expect documents.report.feeders[0].losses.map(

@@ -33,7 +33,8 @@ spec fn own_intervals(
 ) -> List<Interval> {
   head = collected.own_readings(feeder.head)
   downstream = feeder.downstream.map(meter => collected.own_readings(meter))
-  range_list(0, day.size).map(at => balance.interval_at(head, downstream, at, rules))
+  allowance = Allowance { line_loss: feeder.line_loss }
+  range_list(0, day.size).map(at => balance.interval_at(head, downstream, at, rules, allowance))
 }
 
 spec fn has_counts(counts: Counts, intervals: [Interval]) -> Bool {
@@ -43,12 +44,13 @@ spec fn has_counts(counts: Counts, intervals: [Interval]) -> Bool {
     and counts.incomplete == intervals.count(each => each.status == :incomplete)
 }
 
-// Whether `losses` has just the intervals that are losses, in order, with their times and balances.
+// Whether `losses` has just the intervals that are losses, in order, with their times and energies.
 spec fn has_losses(losses: [Loss], intervals: [Interval], day: Day) -> Bool {
   flagged = range_list(0, intervals.size).filter(at => intervals[at].status is :loss)
   losses.size == flagged.size and every n, at in flagged {
     losses[n].start == day.start_of(at)
       and intervals[at].balance?.balance_wh == losses[n].balance_wh
+      and intervals[at].balance?.unexplained_wh == losses[n].unexplained_wh
   }
 }
 
@@ -166,6 +168,8 @@ spec fn cells_for(feeder: Feeder, start: Moment, interval: Interval) -> List<Tex
     if interval.balance is some(sums) { "{sums.balance_wh}" } else { "" },
     "{interval.interpolated_meters}",
     "{interval.missing_meters}",
+    if interval.balance is some(sums) { "{sums.expected_wh}" } else { "" },
+    if interval.balance is some(sums) { "{sums.unexplained_wh}" } else { "" },
   ]
 }
 
