@@ -8,7 +8,7 @@ import url as urls
 import web
 import zone
 import ./balance { Rules, Threshold }
-import ./expected { LineLoss }
+import ./expected { LineLoss, Load }
 import ./gaps { MaxGap }
 
 pub type Config {
@@ -67,7 +67,13 @@ pub fn Patience.retry(self) -> web.Retry {
 // `meter_ids` has the ids of its meters that are on a feeder.
 pub data Gateway { name: Name, site: web.Site, time_between_requests: Wait, meter_ids: Set<Text> }
 
-pub data Feeder { name: Name, head: Meter, downstream: Meters, line_loss: LineLoss = LineLoss {} }
+pub data Feeder {
+  name: Name,
+  head: Meter,
+  downstream: Meters,
+  line_loss: LineLoss = LineLoss {},
+  unmetered: List<Load> = [],
+}
 
 pub Feeder is Json { line_loss as "line_loss_percent" }
 

@@ -10,14 +10,24 @@ pub const max_intervals = 2 * 96
 
 pub type IntervalCount = Int where 1 <= it <= max_intervals
 
-pub type Day { pub readonly date: time.Date, pub readonly size: IntervalCount, start: Moment }
+pub type Day {
+  pub readonly date: time.Date,
+  pub readonly size: IntervalCount,
+  start: Moment,
+  // What the local clock shows as each interval starts. A change of the clocks skips or repeats
+  // some.
+  pub readonly clock_times: List<time.TimeOfDay>,
+}
+  claim @clock_times.size == @size
 
 // Returns none for a date that the zone skipped, or that isn't a whole number of intervals long.
 pub fn Day.of(date: time.Date, local: zone.Zone) -> Day? {
   start = local.start_of_day(date)
   length = local.start_of_day(try date.plus_days(1)) - start
   if length.ms() % interval_length.ms() != 0 { return none }
-  Day { date, size: try IntervalCount.of(length.ms() / interval_length.ms()), start }
+  size = try IntervalCount.of(length.ms() / interval_length.ms())
+  clock_times = List.filled_by(size, at => local.to_local(start + interval_length * at).time)
+  Day { date, size, start, clock_times }
 }
 
 // Intervals count from 0 at midnight, and go on into the days before and after.

@@ -17,6 +17,19 @@ test "a day is shorter or longer when the clocks change" {
   expect day_in("Europe/Berlin", "2026-10-25")?.size == 100
 }
 
+fn clock_times_in(zone_name: Str, date: Str) -> List<Text> {
+  day = day_in(zone_name, date) else panic("that's a day")
+  day.clock_times.map(clock => "{clock}".first_bytes(5))
+}
+
+test "each interval starts at the time that the local clock shows, however it changes" {
+  expect clock_times_in("Asia/Kathmandu", "2027-01-06") is ["00:00", "00:15", .., "23:45"]
+  expect clock_times_in("Europe/Berlin", "2026-03-29")[7..9] == ["01:45", "03:00"]
+  expect clock_times_in("Europe/Berlin", "2026-10-25")[11..13] == ["02:45", "02:00"]
+  expect clock_times_in("Australia/Lord_Howe", "2026-10-04")[7..9] == ["01:45", "02:30"]
+  expect clock_times_in("Asia/Beirut", "2027-03-28") is ["01:00", .., "23:45"]
+}
+
 test "a date that doesn't divide into intervals is no day" {
   expect day_in("Pacific/Apia", "2011-12-30") is none
   expect day_in("Africa/Monrovia", "1972-01-07") is none

@@ -206,6 +206,22 @@ test "a feeder's line loss is allowed for, on that feeder alone" {
   })
 }
 
+test "a load goes by the clock in the config's time zone, also on days when it changes" {
+  (date, utc_starts) = each<(Str, List<Str>)>(
+    ("2027-01-06", ["00:45", "01:00"]),
+    ("2026-07-01", ["23:45", "00:00"]),
+    ("2026-03-29", ["00:45"]),
+    ("2026-10-25", ["23:45", "00:00", "01:00"]),
+  )
+  with_tool(() => {
+    add_setting(`"time_zone": "Europe/Berlin"`)
+    add_to_feeder("oak", `"unmetered": [{"wh": 9, "from": "01:45", "to": "02:15"}]`)
+    expect run_command("config.json --date {date}").exit_code == 0
+    lit = last_upload().intervals.lines().filter(row => row.ends_with(",9,-9"))
+    expect lit.map(row => row[15..20]) == utc_starts
+  })
+}
+
 test "by default the day is UTC's, in summer too, and 1 Wh is a loss that no surplus offsets" {
   rows = "meter,start,wh\nM1,2026-07-01T00:00:00Z,199\nM1,2026-07-01T00:15:00Z,900\n"
   with_tool(() => {
@@ -615,6 +631,55 @@ test "a line loss that isn't 0 to 100 in steps of 0.01 is refused by its key" {
     set_pace("north", 86_400)
     add_to_feeder(each("elm", "oak"), "\"line_loss_percent\": {value}")
     expect_refusal("config.json --date 2027-01-06", "line_loss_percent")
+  })
+}
+
+table BadLoads | written: Str                                   | message: Str {
+  negative     | `[{"wh": -1}]`                                 | "wh must be at least 0"
+  fraction     | `[{"wh": 1}, {"wh": 0.5}]`                     | "wh must be a whole number"
+  too_large    | `[{"wh": 9223372036854775808}]`                | "wh is out of range"
+  quoted       | `[{"wh": "1"}]`                                | "wh must be a whole number"
+  no_energy    | `[{}]`                                         | "wh is needed"
+  off_quarter  | `[{"wh": 250, "from": "18:10", "to": "06:00"}]` | "from must be a quarter hour"
+  day_end      | `[{"wh": 250, "from": "18:00", "to": "24:00"}]` | "to must be a quarter hour"
+  short_hour   | `[{"wh": 250, "from": "18:00", "to": "6:00"}]` | "to must be a quarter hour"
+  seconds      | `[{"wh": 1, "from": "18:00:00", "to": "06:00"}]` | "from must be a quarter hour"
+  null_times   | `[{"wh": 250, "from": null, "to": null}]`      | "from is null"
+  no_end       | `[{"wh": 250, "from": "18:00"}]`               | "needs both from and to"
+  no_start     | `[{"wh": 250, "to": "18:00"}]`                 | "needs both from and to"
+  same_times   | `[{"wh": 250, "from": "18:00", "to": "18:00"}]` | "from and to must differ"
+  unknown_key  | `[{"wh": 250, "until": "18:00"}]`              | "isn't allowed here"
+  not_a_list   | `{"wh": 250}`                                  | "unmetered must be a list"
+  null_list    | "null"                                         | "unmetered is null"
+}
+
+test "a mistake in a feeder's loads is refused by its key" {
+  mistake = each(BadLoads.all)
+  with_tool(() => {
+    set_pace("north", 86_400)
+    add_to_feeder("elm", "\"unmetered\": {mistake.written}")
+    expect_refusal("config.json --date 2027-01-06", mistake.message)
+  })
+}
+
+test "a feeder's settings are accepted up to their limits" {
+  members = each(
+    `"line_loss_percent": 4.35, `
+      + `"unmetered": [{"wh": 250, "from": "18:00", "to": "06:00"}, {"wh": 10}]`,
+    `"line_loss_percent": 100, "unmetered": [{"wh": 9223372036854775807}, `
+      + `{"wh": 9223372036854775807, "from": "23:45", "to": "00:00"}]`,
+    `"line_loss_percent": 0, "unmetered": []`,
+    `"line_loss_percent": 0.07`,
+    `"unmetered": [{"wh": 0, "from": "02:00", "to": "02:15"}]`,
+  )
+  with_tool(() => {
+    write_file("config.json", offline_config([("north", "north", "")]))
+    add_setting(`"time_zone": "Europe/Berlin"`)
+    add_to_feeder("elm", members)
+    run = run_command("config.json --date 2026-10-25")
+    expect run.exit_code == 3
+      and run.stdout == ""
+      and run.stderr.contains("can't upload the report")
   })
 }
 

@@ -76,8 +76,10 @@ fn intervals_of(feeder: Feeder, collected: Collection, day: Day, rules: Rules) -
 
   head = collected.readings_of(feeder.head)
   downstream = feeder.downstream.map(meter => collected.readings_of(meter))
-  allowance = Allowance { line_loss: feeder.line_loss }
-  List.filled_by(day.size, at => balance.interval_at(head, downstream, at, rules, allowance))
+  List.filled_by(day.size, at => {
+    allowance = Allowance.of(feeder.line_loss, feeder.unmetered, day.clock_times[at])
+    balance.interval_at(head, downstream, at, rules, allowance)
+  })
 }
 
 fn report_on(

@@ -1,5 +1,5 @@
 import ./day { Window }
-import ./expected { LineLoss, Percent }
+import ./expected { LineLoss, Load, Percent, QuarterHour }
 import ./helpers { download_of, gateway_named, sample_day }
 
 // `series` has the head's readings and then each downstream meter's, from the interval `first` on.
@@ -8,6 +8,7 @@ fn documents_for(
   first: Int,
   rules: Rules,
   percent: Percent = 0,
+  unmetered: [Load] = [],
 ) -> Documents {
   day = sample_day()
   var rows = List<Text>()
@@ -25,6 +26,7 @@ fn documents_for(
     head: meters[0],
     downstream: copy meters[1..],
     line_loss: LineLoss { percent },
+    unmetered: copy unmetered,
   }
 
   write([feeder], collected, day, rules)
@@ -62,6 +64,28 @@ test "the report and the CSV of a day with each kind of interval" {
   expect json.encode(documents.report) == expected.replace("\n", "")
 }
 
+test "a line loss, a load at night and a load that's always on are each allowed for" {
+  var head = List<Int?>.filled(96, none), meter = List<Int?>.filled(96, none)
+  for (at, sent, used) in [(24, 20_000, 18_820), (48, -1001, -1100), (72, 20_000, 18_820)] {
+    head[at] = sent
+    meter[at] = used
+  }
+
+  loads = json.decode<List<Load>>(`[{"wh": 250, "from": "18:00", "to": "06:00"}, {"wh": 10}]`)
+  rules = Rules { max_gap: 0, loss_threshold_wh: 50 }
+  documents = documents_for([head, meter], 0, rules, 4.35, loads)
+  expect documents.intervals_csv.lines()[1..].filter(row => not row.contains("incomplete")) == [
+    "elm,2027-01-06T06:00:00.000Z,loss,20000,18820,1180,0,0,880,300",
+    "elm,2027-01-06T12:00:00.000Z,no_loss,-1001,-1100,99,0,0,54,45",
+    "elm,2027-01-06T18:00:00.000Z,no_loss,20000,18820,1180,0,0,1130,50",
+  ]
+
+  elm = documents.report.feeders[0]
+  expect (elm.totals.loss_wh, elm.totals.expected_wh, elm.totals.unexplained_wh) == (300, 2064, 395)
+  expect elm.losses
+    == [Loss { start: sample_day().start_of(24), balance_wh: 1180, unexplained_wh: 300 }]
+}
+
 // ## A model, written from SPEC.md, that sees all of each series
 
 type Small = Int where 0 <= it <= 4
@@ -84,14 +108,45 @@ fn model_line_loss(head_wh: Int, percent: Percent) -> Int {
   wh
 }
 
-fn model_cells(series: [List<Int?>], at: Int, rules: Rules, percent: Percent) -> Text {
+type Quarter = Int where 0 <= it <= 95
+
+// It's on for `length` quarter hours from `first`, or always if that's 0.
+data DrawnLoad { wh: Small, first: Quarter, length: Quarter }
+
+fn DrawnLoad.as_load(self) -> Load {
+  if @length == 0 { return Load { wh: @wh } }
+  Load { wh: @wh, from: quarter_hour(@first), to: quarter_hour((@first + @length) % 96) }
+}
+
+fn quarter_hour(at: Quarter) -> QuarterHour {
+  QuarterHour { time: time.TimeOfDay.from_ms_since_midnight(at * 900_000) }
+}
+
+// Returns the loads' energy in each interval of the day.
+fn model_unmetered(loads: [DrawnLoad]) -> List<Int> {
+  var day = List.filled(96, 0)
+  for load in loads {
+    length: Int = if load.length == 0 { 96 } else { load.length }
+    for step in 0..length { day[(load.first + step) % 96] += load.wh }
+  }
+
+  day
+}
+
+fn model_cells(
+  series: [List<Int?>],
+  at: Int,
+  rules: Rules,
+  percent: Percent,
+  loads_wh: Int,
+) -> Text {
   energies = series.filter_map(readings => model_energy(readings, at, rules.max_gap))
   real = series.count(readings => readings.get(at) is some(some(_)))
   counts = "{energies.size - real},{series.size - energies.size}"
   if energies.size < series.size { return "incomplete,,,,{counts},," }
 
   used = energies[1..].sum()
-  expected_wh = model_line_loss(energies[0], percent)
+  expected_wh = model_line_loss(energies[0], percent) + loads_wh
   unexplained_wh = energies[0] - used - expected_wh
   status = if real < series.size {
     "estimated"
@@ -110,13 +165,15 @@ test "from file to CSV, it matches the model across each midnight" (
   threshold: Small,
   is_evening: Bool,
   percent: Percent,
+  loads: List<DrawnLoad>,
 ) {
   series = drawn.map(readings => readings.map(reading => reading.map(wh => Int(wh))))
   first = if is_evening { 90 } else { -6 }
   rules = Rules { max_gap, loss_threshold_wh: threshold }
-  documents = documents_for(series, first, rules, percent)
+  documents = documents_for(series, first, rules, percent, loads.map(load => load.as_load()))
 
-  expected = List.filled_by(96, at => model_cells(series, at - first, rules, percent))
+  loads_wh = model_unmetered(loads)
+  expected = List.filled_by(96, at => model_cells(series, at - first, rules, percent, loads_wh[at]))
   rows = documents.intervals_csv.lines()[1..]
   expect rows.map(row => row.split(',').list()[2..].join(",")) == expected
   expect documents.report.feeders[0].losses.map(

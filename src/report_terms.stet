@@ -24,7 +24,7 @@ pub spec fn Documents.are_true_to(
 
 // ## Intervals and losses
 
-// A feeder's intervals, worked out from the readings of its own meters.
+// A feeder's intervals, worked out from the readings of its own meters and its own settings.
 spec fn own_intervals(
   feeder: Feeder,
   collected: Collection,
@@ -33,8 +33,10 @@ spec fn own_intervals(
 ) -> List<Interval> {
   head = collected.own_readings(feeder.head)
   downstream = feeder.downstream.map(meter => collected.own_readings(meter))
-  allowance = Allowance { line_loss: feeder.line_loss }
-  range_list(0, day.size).map(at => balance.interval_at(head, downstream, at, rules, allowance))
+  range_list(0, day.size).map(at => {
+    allowance = Allowance.of(feeder.line_loss, feeder.unmetered, day.clock_times[at])
+    balance.interval_at(head, downstream, at, rules, allowance)
+  })
 }
 
 spec fn has_counts(counts: Counts, intervals: [Interval]) -> Bool {
