@@ -19,6 +19,8 @@ pub data Report is Json {
   loss_threshold_wh: Int,
   gateways: List<GatewayReport>,
   feeders: List<FeederReport>,
+  ranking: List<Text>,
+  unchecked: List<Text>,
 }
 
 pub data FeederReport is Json {
@@ -28,6 +30,9 @@ pub data FeederReport is Json {
   losses: List<Loss>,
   gaps: List<MeterGap>,
 }
+
+// Whether the feeder has an interval in which every reading is real.
+pub fn FeederReport.is_checked(self) -> Bool { @intervals.loss > 0 or @intervals.no_loss > 0 }
 
 pub data Counts is Json { loss: Int, no_loss: Int, estimated: Int, incomplete: Int }
 pub data Loss is Json { start: Moment, balance_wh: i128, unexplained_wh: i128 }
@@ -65,10 +70,25 @@ pub fn write(feeders: [Feeder], collected: Collection, day: Day, rules: Rules) -
     max_gap_intervals: rules.max_gap,
     loss_threshold_wh: rules.loss_threshold_wh,
     gateways: collected.gateways,
+    ranking: worst_first(feeder_reports).map(n => feeder_reports[n].name),
+    unchecked: feeder_reports.filter(each => not each.is_checked()).map(each => each.name),
     feeders: feeder_reports,
   }
 
   Documents { report, intervals_csv: rows.take_text() }
+}
+
+// Returns the positions of the feeders that have a loss.
+fn worst_first(feeders: [FeederReport]) -> List<Int> {
+  claim is_worst_first(result, feeders)
+
+  var order = List.filled_by(feeders.size, n => n).filter(n => feeders[n].intervals.loss > 0)
+  order.sort_with((first, next) => {
+    (first_wh, next_wh) = (feeders[first].totals.loss_wh, feeders[next].totals.loss_wh)
+    first_wh > next_wh or (first_wh == next_wh and first < next)
+  })
+
+  order
 }
 
 fn intervals_of(feeder: Feeder, collected: Collection, day: Day, rules: Rules) -> List<Interval> {

@@ -59,7 +59,8 @@ test "the report and the CSV of a day with each kind of interval" {
     "gaps":[{"meter":{"gateway":"north","id":"M1"},
     "from":"2027-01-06T00:30:00.000Z","to":"2027-01-06T00:45:00.000Z","is_filled":true},
     {"meter":{"gateway":"north","id":"M1"},
-    "from":"2027-01-06T01:00:00.000Z","to":"2027-01-07T00:00:00.000Z","is_filled":false}]}]}
+    "from":"2027-01-06T01:00:00.000Z","to":"2027-01-07T00:00:00.000Z","is_filled":false}]}],
+    "ranking":["elm"],"unchecked":[]}
     `
   expect json.encode(documents.report) == expected.replace("\n", "")
 }
@@ -84,6 +85,78 @@ test "a line loss, a load at night and a load that's always on are each allowed 
   expect (elm.totals.loss_wh, elm.totals.expected_wh, elm.totals.unexplained_wh) == (300, 2064, 395)
   expect elm.losses
     == [Loss { start: sample_day().start_of(24), balance_wh: 1180, unexplained_wh: 300 }]
+}
+
+// ## The ranking
+
+// Feeder n is called Fn. Its head has the nth series from midnight on, and its one meter reads 0.
+fn report_for(heads: [List<Int?>], unmetered_wh: [Int]) -> Report {
+  day = sample_day()
+  var rows = List<Text>(), feeders = List<Feeder>(), meter_ids = Set<Text>.of(["M"])
+  for n, readings in heads {
+    for at, reading in readings {
+      rows.push("M,{day.start_of(at)},0")
+      if reading is some(wh) { rows.push("H{n},{day.start_of(at)},{wh}") }
+    }
+
+    meter_ids.add("H{n}")
+    feeders.push(Feeder {
+      name: "F{n}",
+      head: Meter { gateway: "north", id: "H{n}" },
+      downstream: [Meter { gateway: "north", id: "M" }],
+      unmetered: [Load { wh: unmetered_wh[n] }],
+    })
+  }
+
+  gateway = config.Gateway { ..gateway_named("north"), meter_ids }
+  collected = Collection.of([gateway], [download_of([rows.join("\n")])], Window { day, margin: 1 })
+  write(feeders, collected, day, Rules { max_gap: 1, loss_threshold_wh: 0 }).report
+}
+
+test "feeders are ranked by their real, unexplained losses, and ties keep their order" {
+  heads: List<List<Int?>> = [
+    [9],
+    [],
+    [4, none, 4],  // An estimate would put it first.
+    [100],         // So would its expected energy.
+    [5, -50, 5],
+    [0],
+    [4, 5],
+    [none],
+  ]
+  report = report_for(heads, [0, 0, 0, 99, 0, 0, 0, 0])
+  expect report.ranking == ["F4", "F0", "F6", "F2", "F3"]
+  expect report.unchecked == ["F1", "F7"]
+  expect report.feeders.map(feeder => feeder.name) == List.filled_by(8, n => "F{n}")
+}
+
+test "losses beyond 64 bits are ranked exactly" {
+  most = Int.max_value()
+  expect report_for([[most], [most, most], [most, most, 1]], [0, 0, 0]).ranking
+    == ["F2", "F1", "F0"]
+}
+
+test "both lists are written when they're empty" {
+  expect json.encode(report_for([[0]], [0])).ends_with(`"ranking":[],"unchecked":[]}`)
+}
+
+test "the ranking and the unchecked feeders match a model" (drawn: [([Small?; 3], Small); 6]) {
+  heads = drawn.map(((head, _)) => head.map(reading => reading.map(wh => Int(wh))))
+  report = report_for(heads, drawn.map(((_, load)) => Int(load)))
+
+  lost = drawn.map(((head, load)) => head.sum(wh => max(Int(wh else 0) - load, 0)))
+  var ranking = List<Text>(), unchecked = List<Text>()
+  for wh in reverse 1..13 {
+    for n in 0..drawn.size {
+      if lost[n] == wh { ranking.push("F{n}") }
+    }
+  }
+
+  for n, head in heads {
+    if head.all(wh => wh is none) { unchecked.push("F{n}") }
+  }
+
+  expect (report.ranking, report.unchecked) == (ranking, unchecked)
 }
 
 // ## A model, written from SPEC.md, that sees all of each series

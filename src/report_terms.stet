@@ -15,6 +15,8 @@ pub spec fn Documents.are_true_to(
     and @report.loss_threshold_wh == rules.loss_threshold_wh
     and @report.gateways == collected.gateways
     and @report.feeders.size == feeders.size
+    and is_ranking(@report.ranking, @report.feeders)
+    and @report.unchecked == unchecked_names(@report.feeders)
     and @intervals_csv == all_lines(feeders, collected, day, rules)
     and every n, feeder in feeders {
       is_report_on(@report.feeders[n], feeder, collected, day, rules)
@@ -105,6 +107,33 @@ proof fn flagged_loss_is_real(
   claim if interval.status is :loss {
     interval.balance is some(sums) and is_real_loss(sums.balance_wh, at, feeder, collected)
   }
+}
+
+// ## The ranking
+
+// Whether `order` has the position of each feeder with a loss, once, and nothing else. A larger
+// loss comes first, and equal ones keep their order.
+spec fn is_worst_first(order: [Int], feeders: [FeederReport]) -> Bool {
+  (every n in order { 0 <= n < feeders.size })
+    and (every n, feeder in feeders { order.has(n) == (feeder.intervals.loss > 0) })
+    and every later in 0..order.size {
+      every earlier in 0..later {
+        lead_wh = feeders[order[earlier]].totals.loss_wh - feeders[order[later]].totals.loss_wh
+        lead_wh > 0 or (lead_wh == 0 and order[earlier] < order[later])
+      }
+    }
+}
+
+spec fn is_ranking(names: [Text], feeders: [FeederReport]) -> Bool {
+  any order: [Int] {
+    is_worst_first(order, feeders) and names == order.map(n => feeders[n].name)
+  }
+}
+
+spec fn unchecked_names(feeders: [FeederReport]) -> [Text] {
+  feeders
+    .filter(each => each.intervals.loss <= 0 and each.intervals.no_loss <= 0)
+    .map(each => each.name)
 }
 
 // ## Gaps
