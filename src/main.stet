@@ -10,6 +10,7 @@ import ./day { Day, Window }
 import ./gateways
 import ./report { Report }
 import ./reporting_server
+import ./summary
 
 // Balances a day of meter readings for each feeder, and uploads a report of the losses.
 data Options {
@@ -88,13 +89,7 @@ fn reconcile(setup: Config, day: Day, began: MonotonicTime) -> Report {
 
 fn print_summary(uploaded: Report) {
   Console.print("Uploaded the report for {uploaded.date}.")
-  for feeder in uploaded.feeders {
-    counts = feeder.intervals
-    losses = "{feeder.totals.loss_wh} Wh lost in {counts.loss.with_noun("interval", "intervals")}"
-    Console.print(
-      "feeder {feeder.name}: {losses}, {counts.estimated} estimated, {counts.incomplete} incomplete"
-    )
-  }
+  for line in summary.feeder_lines(uploaded) { Console.print(line) }
 
   for gateway in uploaded.gateways {
     problem = gateway.problem else continue

@@ -186,6 +186,36 @@ test "it uploads the losses in one post, and prints a summary" {
   })
 }
 
+test "the summary puts the worst feeder first, and the upload keeps the config's order" {
+  printed = """
+    Uploaded the report for 2027-02-28.
+    feeder oak: 7 Wh lost in 1 interval, 0 estimated, 0 incomplete
+    feeder elm: 6 Wh lost in 1 interval, 2 estimated, 0 incomplete
+
+    """
+  with_tool(() => {
+    add_to_feeder("elm", `"unmetered": [{"wh": 44}]`)
+    expect run_command("config.json") == CommandResult { stdout: printed }
+    expect last_upload().decoded().ranking == ["oak", "elm"]
+    expect last_upload().decoded().feeders.map(feeder => feeder.name) == ["elm", "oak"]
+    expect last_upload().loss_rows().map(row => row[..3]) == ["elm", "oak"]
+  })
+}
+
+test "a feeder with a silent meter is called not checked, and the exit code stays 0" {
+  printed = """
+    Uploaded the report for 2027-02-28.
+    feeder oak: 7 Wh lost in 1 interval, 0 estimated, 0 incomplete
+    feeder elm: not checked, 0 estimated, 96 incomplete (silent: north/M7)
+
+    """
+  with_tool(() => {
+    edit_config(`"M2"`, `"M7"`)
+    expect run_command("config.json") == CommandResult { stdout: printed }
+    expect last_upload().decoded().unchecked == ["elm"]
+  })
+}
+
 test "the config's threshold and gap limit are used" {
   with_tool(() => {
     edit_config(`: 2,`, `: 1, "loss_threshold_wh": 7,`)
