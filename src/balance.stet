@@ -119,6 +119,20 @@ pub fn interval_at(
   }
 }
 
+// Expected energy can clear an interval, but can never accuse one, or change its balance.
+pub proof fn allowance_only_clears(
+  head: Readings,
+  downstream: [Readings],
+  at: Size,
+  rules: Rules,
+  allowance: Allowance,
+) {
+  spec allowed = interval_at(head, downstream, at, rules, allowance)
+  spec plain = interval_at(head, downstream, at, rules, Allowance {})
+  claim allowed.status == plain.status or (plain.status is :loss and allowed.status is :no_loss)
+  claim allowed.balance?.balance_wh == plain.balance?.balance_wh
+}
+
 fn status_of(balance: Balance, interpolated_meters: Size, threshold_wh: Threshold) -> Status {
   if interpolated_meters > 0 { return :estimated }
   if balance.unexplained_wh > threshold_wh { :loss } else { :no_loss }

@@ -22,6 +22,8 @@ pub type Config {
   claim not @feeders.is_empty()
   // No gateway's file can take another's place.
   claim have_own_names(@gateways)
+  // A name in the ranking stands for one feeder.
+  claim are_named_apart(@feeders)
   claim every feeder in @feeders { is_well_formed(feeder, @gateways) }
   // No feeder's meter is skipped when its gateway's file is read.
   claim every gateway in @gateways { lists_meters(gateway.meter_ids, gateway.name, @feeders) }
@@ -29,6 +31,12 @@ pub type Config {
 pub spec fn have_own_names(gateways: [Gateway]) -> Bool {
   every later, gateway in gateways {
     every earlier in 0..later { gateways[earlier].name != gateway.name }
+  }
+}
+
+pub spec fn are_named_apart(feeders: [Feeder]) -> Bool {
+  every later, feeder in feeders {
+    every earlier in 0..later { feeders[earlier].name != feeder.name }
   }
 }
 
@@ -171,7 +179,7 @@ fn plain_address(site: web.Site) -> Text? {
 }
 
 fn check_feeders(feeders: [Feeder], gateways: [Gateway]) {
-  claim if succeeds { not feeders.is_empty() }
+  claim if succeeds { not feeders.is_empty() and are_named_apart(feeders) }
   claim if succeeds {
     every feeder in feeders { is_well_formed(feeder, gateways) }
   }

@@ -22,6 +22,10 @@ pub type Day {
 
 // Returns none for a date that the zone skipped, or that isn't a whole number of intervals long.
 pub fn Day.of(date: time.Date, local: zone.Zone) -> Day? {
+  claim if result is some(day) {
+    every at, clock in day.clock_times { clock == local.to_local(day.start_of(at)).time }
+  }
+
   start = local.start_of_day(date)
   length = local.start_of_day(try date.plus_days(1)) - start
   if length.ms() % interval_length.ms() != 0 { return none }

@@ -76,6 +76,7 @@ pub data Allowance { line_loss: LineLoss = LineLoss {}, unmetered_wh: LoadSum = 
 
 // `clock` is the local time at which the interval starts.
 pub fn Allowance.of(line_loss: LineLoss, loads: [Load], clock: TimeOfDay) -> Allowance {
+  claim never panics
   claim result.line_loss == line_loss
   claim result.unmetered_wh == loads.sum(load => if load.is_on(clock) { load.wh } else { 0 })
 
@@ -95,4 +96,9 @@ pub fn Allowance.expected_wh(self, head_wh: Int) -> i128 {
 
   // A unit is a hundredth of a percent.
   (i128(head_wh).abs() * @line_loss.percent.units + 9_999) / 10_000 + @unmetered_wh
+}
+
+// A feeder with neither setting is allowed nothing.
+pub proof fn defaults_allow_nothing(clock: TimeOfDay, head_wh: Int) {
+  claim Allowance.of(LineLoss {}, [], clock).expected_wh(head_wh) == 0
 }

@@ -50,6 +50,9 @@ fn reconcile(setup: Config, day: Day, began: MonotonicTime) -> Report {
       and every at, gateway in setup.gateways { documents.report.gateways[at].name == gateway.name }
   }
 
+  // It ranks each feeder that has a loss, once, and no other.
+  claim before reporting_server.upload(_, _, documents) { documents.report.ranks_each_once() }
+
   // What's uploaded is worked out from the files that this run fetched, each from its own gateway.
   // Each was asked for enough of the days on each side to measure a gap across midnight.
   claim before reporting_server.upload(_, _, documents) {

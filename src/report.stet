@@ -53,6 +53,9 @@ pub fn write(feeders: [Feeder], collected: Collection, day: Day, rules: Rules) -
     are_real(result.report.feeders[n].losses, feeder, collected, day)
   }
 
+  // No feeder with a loss is missing from the ranking, and a crew isn't sent twice or for nothing.
+  claim if config.are_named_apart(feeders) { result.report.ranks_each_once() }
+
   var rows = csv.Writer.for_programs(','), feeder_reports = List<FeederReport>()
   rows.write_row(columns)
   for done, feeder in feeders {

@@ -130,6 +130,13 @@ spec fn is_ranking(names: [Text], feeders: [FeederReport]) -> Bool {
   }
 }
 
+pub spec fn Report.ranks_each_once(self) -> Bool {
+  (every feeder in @feeders { @ranking.has(feeder.name) == (feeder.intervals.loss > 0) })
+    and every later in 0..@ranking.size {
+      every earlier in 0..later { @ranking[earlier] != @ranking[later] }
+    }
+}
+
 spec fn unchecked_names(feeders: [FeederReport]) -> [Text] {
   feeders
     .filter(each => each.intervals.loss <= 0 and each.intervals.no_loss <= 0)
