@@ -14,6 +14,7 @@ import threading
 import time
 
 FEEDERS, METERS = 120, 499
+LAMP, LAMPS = {"wh": 2**63 - 1, "from": "18:00", "to": "06:00"}, 10_000
 MIDNIGHT = datetime.datetime(2027, 1, 6)
 STARTS = {
     at: (MIDNIGHT + datetime.timedelta(minutes=15 * at)).strftime("%Y-%m-%dT%H:%M:%SZ")
@@ -73,9 +74,9 @@ class Servers(http.server.BaseHTTPRequestHandler):
         pass
 
 
-def feeder(name, gateway, head, downstream):
+def feeder(name, gateway, head, downstream, **settings):
     meters = [{"gateway": gateway, "id": id} for id in [head, *downstream]]
-    return {"name": name, "head": meters[0], "downstream": meters[1:]}
+    return {"name": name, "head": meters[0], "downstream": meters[1:], **settings}
 
 
 server = http.server.ThreadingHTTPServer(("127.0.0.1", int(os.environ["PORT"])), Servers)
@@ -94,6 +95,9 @@ with open("config.json", "w") as config:
         "feeders": [feeder("cut", "cut", "H", ["M"])] + [
             feeder(f"F{f}", "big", f"H{f}", [f"M{f}-{m}" for m in range(METERS)])
             for f in range(FEEDERS)
+        ] + [
+            feeder("lit", "big", "H0", ["M0-1"], line_loss_percent=100, unmetered=[LAMP] * LAMPS),
+            feeder("mute", "big", "H0", [f"X{m}" for m in range(METERS)]),
         ],
     }, config)
 
@@ -115,12 +119,30 @@ report = json.loads(upload["report"])
 assert [(each["status"], each["rejected_rows"]) for each in report["gateways"]] == [
     ("fetched", 0), ("unreachable", 0), ("unreachable", 0), ("unreachable", 0),
 ], report["gateways"]
-assert [int(each["totals"]["loss_wh"]) for each in report["feeders"]] == list(range(FEEDERS + 1))
+assert [int(each["totals"]["loss_wh"]) for each in report["feeders"]] == [
+    *range(FEEDERS + 1), 0, 0,
+]
+assert report["ranking"] == [f"F{f}" for f in reversed(range(FEEDERS))]
+assert report["unchecked"] == ["cut", "mute"]
+
+lit = report["feeders"][-2]["totals"]
+assert int(lit["expected_wh"]) == int(lit["head_wh"]) + 48 * LAMPS * LAMP["wh"], lit
+assert int(lit["expected_wh"]) + int(lit["unexplained_wh"]) == int(lit["balance_wh"]), lit
+
+lines = [line for line in run.stdout.splitlines() if line.startswith("feeder ")]
+assert [line.split(":")[0] for line in lines] == [
+    f"feeder {name}" for name in [*report["ranking"], "cut", "mute", "lit"]
+]
+assert lines[FEEDERS:-1] == [
+    "feeder cut: not checked, 0 estimated, 96 incomplete",
+    "feeder mute: not checked, 0 estimated, 96 incomplete"
+    " (silent: big/X0, big/X1, big/X2 and 496 more)",
+], lines[FEEDERS:]
 
 rows = list(csv.DictReader(io.StringIO(upload["intervals"])))
-assert len(rows) == 96 * (FEEDERS + 1)
+assert len(rows) == 96 * (FEEDERS + 3)
 assert all(row["status"] == "incomplete" for row in rows[:96])
-for number, row in enumerate(rows[96:]):
+for number, row in enumerate(rows[96:96 * (FEEDERS + 1)]):
     f, at = divmod(number, 96)
     expected = {10: ("loss", f + 1), 20: ("estimated", f + 1)}.get(at, ("no_loss", 0))
     assert (row["status"], int(row["balance_wh"])) == expected, row
