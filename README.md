@@ -1,8 +1,9 @@
 # Feeder Balance Reconciler
 A nightly command for a loss analyst. It pulls a day of 15-minute readings from substation gateways,
 fills short gaps by linear interpolation, and works out each feeder's balance: the head's energy
-minus the sum of the downstream meters. Then it uploads a report and a CSV of the intervals. It
-flags a loss only where every reading is real.
+minus the sum of the downstream meters. It allows for what each feeder is expected to lose, and ranks
+the feeders by what's left. Then it uploads a report and a CSV of the intervals. It flags a loss only
+where every reading is real.
 
 ## Running it
     stet release -o out/feeder-balance
@@ -20,7 +21,9 @@ flags a loss only where every reading is real.
     {
       "name": "elm",
       "head": {"gateway": "north", "id": "H1"},
-      "downstream": [{"gateway": "north", "id": "M1"}, {"gateway": "north", "id": "M2"}]
+      "downstream": [{"gateway": "north", "id": "M1"}, {"gateway": "north", "id": "M2"}],
+      "line_loss_percent": 4.35,
+      "unmetered": [{"wh": 250, "from": "18:00", "to": "06:00"}, {"wh": 10}]
     }
   ]
 }
@@ -29,11 +32,22 @@ flags a loss only where every reading is real.
 | Setting | Default | Meaning |
 |-|-|-|
 | `max_gap_intervals` | required | The longest gap that is filled, from 0 to 96 |
-| `loss_threshold_wh` | 0 | A balance has to be above this to be a loss |
-| `time_zone` | UTC | Where the day begins and ends. Times in the output are always UTC |
+| `loss_threshold_wh` | 0 | Unexplained energy has to be above this to be a loss |
+| `time_zone` | UTC | Where the day begins and ends, and the loads' clock. Times in the output are always UTC |
 | `attempts` | 4 | How many times a gateway or the upload is tried, up to 255 |
 | `timeout_seconds` | 30 | The time for each attempt, including the whole transfer |
 | a gateway's `seconds_between_requests` | 1 | The least time between two requests to it |
+| a feeder's `line_loss_percent` | 0 | The share of the head's energy that its lines lose, from 0 to 100 in steps of 0.01 |
+| a feeder's `unmetered` | none | Its loads that have no meter, such as street lights |
+
+A load's `wh` is its energy per interval, a whole number of at least 0. Its `from` and `to` are
+different quarter hours, from 00:00 to 23:45. It's on in each interval that starts, by the local
+clock, at or after `from` and before `to`, across midnight if `to` is earlier. With neither, it's
+always on.
+
+An interval's **expected** energy is that percentage of the head's energy, ignoring the sign and
+rounded up to a whole watt-hour, plus every load that's on. Its **unexplained** energy is the balance
+minus that, and may be negative.
 
 A run can't know when the last one polled, so its first request to each gateway waits until that
 gateway's time between requests has passed since the run began. These waits run side by side, and
@@ -43,7 +57,16 @@ other, so let one end before you start the next.
 A day begins by the config's time zone, and one that's under way can be balanced.
 
 It prints a line for each feeder, and one for each gateway that had a problem. If a gateway's last
-attempt ran out of time, its problem is "no whole answer within timeout_seconds".
+attempt ran out of time, its problem is "no whole answer within timeout_seconds". The feeders with a
+loss come first, worst first, then the unchecked, and then the rest in the config's order:
+
+    feeder elm: 300 Wh lost in 1 interval, 2 estimated, 0 incomplete
+    feeder oak: not checked, 0 estimated, 96 incomplete (silent: north/H2, north/M7, south/M1 and 2 more)
+    feeder ash: 0 Wh lost in 0 intervals, 0 estimated, 0 incomplete
+
+A feeder is unchecked if it has no interval in which every reading is real. A meter is silent if its
+gateway's file was fetched, but has no real reading for it within the day. An unchecked feeder's
+first three are named, in the config's order with the head first.
 
 | Exit code | Meaning |
 |-|-|
@@ -79,21 +102,33 @@ The upload is one multipart POST to `report_url`, with an `Idempotency-Key` head
 - `report` is JSON. It gives each gateway's `status` (`fetched`, `unreachable` or `unreadable`) and
   any `problem`. For each feeder it has counts of its `intervals`, its `totals`, its `losses`, and
   its meters' `gaps`, filled or not. Sums are strings of digits, so that no JSON reader rounds them.
+  The totals are `head_wh`, `downstream_wh`, `balance_wh`, `expected_wh`, `unexplained_wh` and
+  `loss_wh`, which adds up each loss's `unexplained_wh`. `ranking` names the feeders with a loss,
+  largest `loss_wh` first, and ties in the config's order. `unchecked` names the unchecked ones.
 - `intervals` is CSV, with a row for each feeder and interval. Its columns are `feeder`, `start`,
-  `status`, `head_wh`, `downstream_wh`, `balance_wh`, `interpolated_meters` and `missing_meters`.
+  `status`, `head_wh`, `downstream_wh`, `balance_wh`, `interpolated_meters`, `missing_meters`,
+  `expected_wh` and `unexplained_wh`.
 
 | An interval's status | Meaning |
 |-|-|
-| `loss` | Every reading is real, and the balance is above the threshold |
-| `no_loss` | Every reading is real, and the balance isn't above the threshold |
-| `estimated` | A value was interpolated. The balance is given, but is never a loss |
+| `loss` | Every reading is real, and the unexplained energy is above the threshold |
+| `no_loss` | Every reading is real, and the unexplained energy isn't above the threshold |
+| `estimated` | A value was interpolated. The energies are given, but it's never a loss |
 | `incomplete` | A meter is in a gap that wasn't filled, so the energies are left blank |
 
 ## What's proved, and what's only tested
 Proved, for any readings:
 - An interval is a loss exactly when the head and every downstream meter have a real reading there,
-  and the balance of those readings is above the threshold. Any other is `no_loss` if its readings
-  are all real, and only those two kinds go into a day's totals.
+  and the balance of those readings, less the expected energy, is above the threshold. Any other is
+  `no_loss` if its readings are all real, and only those two kinds go into a day's totals.
+- Expected energy is the feeder's own percentage of the head's energy, ignoring the sign and rounded
+  up, plus each of its loads that's on by the local clock as the interval starts. It's never
+  negative, expected plus unexplained is exactly the balance, and no sum of them overflows.
+- Expected energy can turn a `loss` into `no_loss`, and changes no other status and no balance. With
+  a percentage of 0 and no loads, it's 0.
+- The ranking names each feeder with a loss once, and no other, largest `loss_wh` first and ties in
+  the config's order. `unchecked` names just the feeders with no interval whose readings are all
+  real, in the config's order.
 - A gap is filled exactly when it has a reading on each side and is no longer than the limit. Each
   filled value lies between those two, within half a watt-hour of the line that joins them. A real
   reading is never changed.
@@ -110,8 +145,9 @@ Proved, for any readings:
 - What's posted to the config's server is a form with that date, that report as JSON, and that CSV.
   A run makes at most one upload, with its retries, under a key made of random bytes drawn for it.
   That succeeds exactly when the server accepted the post and wasn't seen to leave part of it unread.
-- A config that's accepted has no two gateways with one name, and no feeder with a meter twice or at
-  an unknown gateway. Each feeder's meters are among those that are read from their gateway's file.
+- A config that's accepted has no two gateways or feeders with one name, and no feeder with a meter
+  twice or at an unknown gateway. Each feeder's meters are among those that are read from their
+  gateway's file.
 - No gateway is polled and no report is made unless the config has a feeder and the day has begun.
   A run that exits with 2 has sent nothing.
 - A gateway's first request waits until its time between requests has passed since the run began.
@@ -131,7 +167,9 @@ Where the proofs stop:
   assume the claims of Stet's own libraries.
 
 Only tested:
-- Reading the config, refusing two gateways at one address, and finding the day in a time zone.
+- Reading the config, with its percentages and loads, refusing two gateways at one address, and
+  finding the day in a time zone. A zone's clock changes come from the time zone data that's built
+  into the program.
 - Reading a meter file, which is compared with a plain model on generated rows. So is the whole way
   from a file to the CSV. Generated files also test the count of rejected rows, and that other
   columns and unlisted meters change nothing. Which files are unreadable, and the words for a
@@ -145,9 +183,11 @@ Only tested:
 - That a timeout is named, wherever the last attempt stalls.
 - That a day is refused until just the moment that it begins, in six time zones.
 - That each run's key is new and its retries share it, against a server that drops a repeated key.
-- The summary and the exit codes, against fake servers and simulated faults.
+- The summary and the exit codes, against fake servers and simulated faults. That includes the
+  summary's order, and which meters it calls silent.
 - Size: a gateway with 60,000 meters takes about 5 seconds and 530 MB. Every gateway's file is held
-  in memory at once, so that adds up over the gateways.
+  in memory at once, so that adds up over the gateways. 30,000 small feeders take about 3 seconds
+  and 760 MB.
 
 Checked at run time: looking up a meter whose gateway wasn't polled stops the program, though the
 config's check leaves no such meter.
