@@ -11,10 +11,10 @@ None.
    sum overflows.
 4. The report is uploaded only after every gateway's file has been fetched or marked unreachable.
 5. A gateway that doesn't answer is retried, and then named in the report.
-6. No gateway is polled faster than it tolerates, even by a run that starts the moment that another
-   ends.
+6. No gateway is polled faster than it tolerates, even from one day of a run to the next, or by a run
+   that starts the moment that another ends.
 7. What's uploaded for a feeder is worked out from its own meters, each read from its own gateway.
-8. No run's report is dropped as a repeat of another run's.
+8. No report is dropped as a repeat of another day's or another run's.
 9. No reading comes from a file that was seen to be cut off.
 10. A run that's refused sends nothing.
 11. Expected energy can clear an interval, and can never accuse one. It's never negative, and
@@ -22,6 +22,9 @@ None.
 12. Every feeder with a loss is ranked once, worst first, by real readings alone.
 13. A feeder with neither `line_loss_percent` nor `unmetered` has no expected energy, so all of its
     balance is unexplained.
+14. Given the same files, each day's report and CSV are exactly those of a run for that day alone.
+15. Days are uploaded oldest first, with none skipped or done twice. A run that exits with 0 or 1 has
+    uploaded every day that was asked for.
 
 ## Other rules
 - Every reading in a file counts as real, so a gateway that makes its own estimates has to leave
@@ -64,8 +67,12 @@ None.
 - A file of over 256 MiB marks its gateway unreachable. Up to 64 gateways are polled at once. One
   that's waiting to make its first request isn't among them.
 - A run uploads even with every gateway down, since the report must name them.
-- Each run uploads under a new idempotency key, so the server should keep the latest report for a
-  date.
+- Each day of each run is uploaded under a new idempotency key, so the server should keep the latest
+  report for a date.
+- With `--through`, every day is checked as the run starts. If one would be refused alone, none is
+  sent, and the message ends with the first such day.
+- Each day after the first waits out every gateway's time between requests, counted from the end of
+  the day before. A Retry-After holds only within its day, as it holds only within its run.
 - A server that accepts the upload but is seen to stop reading it hasn't confirmed it, so the exit
   code is 4. That can't be seen of a report that's small enough to wait in the network's buffers.
   A redirect also leaves the upload unconfirmed, and so does a 408 that no retry gets past.
