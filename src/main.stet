@@ -1,4 +1,4 @@
-// feeder-balance CONFIG [--date YYYY-MM-DD]
+// feeder-balance CONFIG [--date YYYY-MM-DD [--through YYYY-MM-DD]]
 import cli
 import io
 import settings
@@ -12,13 +12,26 @@ import ./report { Report }
 import ./reporting_server
 import ./summary
 
+const max_days = 31
+
 // Balances a day of meter readings for each feeder, and uploads a report of the losses.
 data Options {
   config: cli.File,
-  date: time.Date?,  // the day to balance, if it isn't yesterday
+  date: time.Date?,     // the day to balance, if it isn't yesterday
+  through: time.Date?,  // balance each day from --date through this one, up to 31 days
+}
+  where through is none or date is not none, "--through needs --date",
+    day_count(date, through) >= 1, "--through is before --date",
+    day_count(date, through) <= max_days, "--through makes more than 31 days"
+
+Options is cli.Cli {
+  config as "CONFIG", date as "--date YYYY-MM-DD", through as "--through YYYY-MM-DD"
 }
 
-Options is cli.Cli { config as "CONFIG", date as "--date YYYY-MM-DD" }
+fn day_count(date: time.Date?, through: time.Date?) -> Int {
+  (some(first), some(last)) = (date, through) else return 1
+  last.day_number() - first.day_number() + 1
+}
 
 table Exit                   | code: u8 {
   uploaded                   | 0
@@ -105,44 +118,66 @@ fn print_summary(uploaded: Report) {
   }
 }
 
-fn chosen_day(given: time.Date?, local: zone.Zone, now: Moment) -> Day fails Mistake {
-  date = given else local.to_local(now).date.plus_days(-1) else panic("today has a yesterday")
+// Every day is checked before the first is balanced, so that a run that's refused sends nothing.
+fn chosen_days(options: Options, local: zone.Zone, now: Moment) -> List<Day> fails Mistake {
+  first =
+    options.date else local.to_local(now).date.plus_days(-1) else panic("today has a yesterday")
+  last = options.through else return [begun_day(first, local, now)]
+  first.through(last).map(date => {
+    begun_day(date, local, now) catch e { fail Mistake { message: "{e} ({date})" } }
+  })
+}
+
+fn begun_day(date: time.Date, local: zone.Zone, now: Moment) -> Day fails Mistake {
   if local.start_of_day(date) > now { fail Mistake { message: "that day hasn't begun" } }
   Day.of(date, local)
     else fail Mistake { message: "that date doesn't divide into 15-minute intervals" }
 }
 
 fn main() -> u8 {
-  // A run doesn't start over, which would poll the gateways out of turn and upload a second report.
-  claim reconcile.calls.size <= 1
+  // A run doesn't start a day over, which would upload a second report.
+  claim before reconcile(_, day, _) {
+    reconcile never failed and every reconcile(_, earlier, _) returned _ { earlier.date < day.date }
+  }
 
   // No report is made of nothing, since it could replace a good one or pass for one.
   claim before reconcile(setup, day, _) {
-    not setup.feeders.is_empty() and any chosen_day(_, _, now) returned _ { day.start_of(0) <= now }
+    not setup.feeders.is_empty()
+      and any chosen_days(_, _, now) returned _ { day.start_of(0) <= now }
   }
 
   // A run that's refused sends nothing, and doesn't wait for a gateway's turn.
   claim if result == Exit.bad_setup.code { reconcile never called }
 
-  began = Clock.monotonic()
+  var began = Clock.monotonic()
   options = cli.read<Options>("feeder-balance") catch e { return cli.report(e) }
   setup = settings.load(() => config.read(cli.given<Options>().config.path())) catch e {
     return Exit.bad_setup.with_message("{e}")
   }
 
-  day = chosen_day(options.date, setup.time_zone, Clock.now()) catch e {
+  days = chosen_days(options, setup.time_zone, Clock.now()) catch e {
     return Exit.bad_setup.with_message("{e}")
   }
 
-  uploaded = reconcile(setup, day, began) catch e {
-    if e.had_no_effect() {
-      return Exit.not_uploaded.with_message("can't upload the report: {e}")
+  var has_every_file = true
+  for day in days {
+    uploaded = reconcile(setup, day, began) catch e {
+      stopped: LogLine = if options.through is none { "" } else { " (stopped at {day.date})" }
+      if e.had_no_effect() {
+        return Exit.not_uploaded.with_message("can't upload the report: {e}{stopped}")
+      }
+
+      return Exit.perhaps_uploaded.with_message(
+        "the server didn't confirm the upload: {e}{stopped}"
+      )
     }
 
-    return Exit.perhaps_uploaded.with_message("the server didn't confirm the upload: {e}")
+    print_summary(uploaded)
+    if uploaded.gateways.any(gateway => gateway.status is not :fetched) { has_every_file = false }
+
+    // The next day waits for each gateway's turn, as a new run would.
+    began = Clock.monotonic()
   }
 
-  print_summary(uploaded)
-  has_every_file = uploaded.gateways.all(gateway => gateway.status is :fetched)
   if has_every_file { Exit.uploaded.code } else { Exit.uploaded_without_a_gateway.code }
 }

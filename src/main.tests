@@ -13,18 +13,28 @@ with scenarios
 // ## The fake servers
 
 // `uploads` has each accepted form, by its idempotency key. As a real server would, it drops a form
-// whose key it has seen.
-shared type Servers { uploads: Map<Text, Upload> = Map() }
+// whose key it has seen. `scripted` has what a server says about a date, in place of its usual
+// reply.
+shared type Servers {
+  uploads: Map<Text, Upload> = Map(),
+  scripted: Map<(Text, Text), FakeResponse> = Map(),
+}
+
+fn Servers.script(edit self, peer: Text, date: Text, reply: FakeResponse) {
+  @scripted[(peer, date)] = reply
+}
 
 data Upload { date: Text, report: Text, intervals: Text }
 
 Servers is Peers {
   fn respond(edit self, request: PeerRequest) -> FakeResponse {
     match request.route {
-      ["GET", "intervals.csv"] => FakeResponse { body: meter_file_for(request) }
+      ["GET", "intervals.csv"] => @scripted.get((request.peer, date_asked_for(request)))
+        else FakeResponse { body: meter_file_for(request) }
       ["POST", "balances"] => {
         key = request.header("idempotency-key") else panic("an upload has a key")
         upload = upload_in(request) catch e { panic("a bad form: {e}") }
+        if @scripted.get((request.peer, upload.date)) is some(reply) { return reply }
         if not @uploads.has(key) { @uploads[key] = upload }
         FakeResponse { status: 201 }
       }
@@ -57,6 +67,11 @@ fn meter_file_for(request: PeerRequest) -> Text {
   text
 }
 
+fn date_asked_for(request: PeerRequest) -> Text {
+  start = time.parse(request.query.get("from") else "") else panic("a fetch has a start")
+  "{time.date(start + 12h)}"
+}
+
 fn upload_in(request: PeerRequest) -> Upload {
   content_type = request.header("content-type") else panic("an upload has a type")
   form = multipart.read_with_files(content_type, request.body)
@@ -74,6 +89,8 @@ fn upload_in(request: PeerRequest) -> Upload {
 fn last_upload() -> Upload {
   Peers.uploads.values().last() else panic("nothing was uploaded")
 }
+
+fn uploaded_dates() -> List<Text> { Peers.uploads.values().map(upload => upload.date) }
 
 fn Upload.decoded(self) -> Report { json.decode<Report>(@report) }
 
@@ -544,6 +561,120 @@ test "whatever fails, no loss is made up, and the exit code tells the truth" {
         else => []
       }
     }
+  })
+}
+
+// ## Several days
+
+const three_days = "config.json --date 2027-01-02 --through 2027-01-04"
+
+fn summary_for(date: Str) -> Text {
+  """
+    Uploaded the report for {date}.
+    feeder elm: 50 Wh lost in 1 interval, 2 estimated, 0 incomplete
+    feeder oak: 7 Wh lost in 1 interval, 0 estimated, 0 incomplete
+
+    """
+}
+
+test "each day is uploaded, oldest first, and only the summaries are printed" {
+  dates: List<Text> = ["2026-12-30", "2026-12-31", "2027-01-01", "2027-01-02"]
+  with_tool(() => {
+    expect run_command("config.json --date 2026-12-30 --through 2027-01-02")
+      == CommandResult { stdout: dates.map(date => summary_for(date)).join("") }
+    expect uploaded_dates() == dates
+  })
+}
+
+test "a day's summary is printed before the next day is fetched" {
+  with_tool(() => {
+    set_pace("south", 60)
+    run = scenarios.start_command(three_days)
+    wait(90s)
+    expect run.stdout() == summary_for("2027-01-02") and uploaded_dates() == ["2027-01-02"]
+    expect run.wait_for_exit(5m) == 0
+  })
+}
+
+test "a gateway that's unreachable or unreadable on any one day makes the exit code 1" {
+  date = each("2027-01-02", "2027-01-03", "2027-01-04")
+  with_tool(() => {
+    Peers.script("south", date, each(FakeResponse { status: 404 }, FakeResponse { body: "<html>" }))
+    run = run_command(three_days)
+    expect run.exit_code == 1 and run.stdout.count("gateway south: un") == 1
+    expect uploaded_dates() == ["2027-01-02", "2027-01-03", "2027-01-04"]
+  })
+}
+
+test "a failed upload stops the run, and the day that it names is the one to start again from" {
+  (status, exit_code) = each((400, 3), (500, 4))
+  with_tool(() => {
+    Peers.script("south", "2027-01-02", FakeResponse { status: 404 })
+    Peers.script("reports", "2027-01-03", FakeResponse { status })
+    since = checkpoint()
+    run = run_command(three_days)
+    expect run.exit_code == exit_code and uploaded_dates() == ["2027-01-02"]
+    expect run.stdout.count("Uploaded") == 1 and poll_times(since, "north").size == 2
+
+    alone = run_command("config.json --date 2027-01-03")
+    expect alone.exit_code == exit_code and not alone.stderr.contains("stopped at")
+    expect run.stderr == "{alone.stderr.trim_end()} (stopped at 2027-01-03)\n"
+  })
+}
+
+test "a run may have 1 to 31 days, by the calendar, and its options in either order" {
+  (dates, time_zone, first) = each<(Str, Str, Str)>(
+    ("--date 2027-01-02 --through 2027-01-06", "UTC", "2027-01-02"),
+    ("--date 2027-01-06 --through 2027-01-06", "UTC", "2027-01-06"),
+    ("--date 2026-10-01 --through 2026-10-31", "Europe/Berlin", "2026-10-01"),
+    ("--through 2027-01-06 --date 2026-12-07", "UTC", "2026-12-07"),
+  )
+  with_tool(() => {
+    pace = `, "seconds_between_requests": 0.01`
+    write_file("config.json", offline_config([("north", "north", pace)]))
+    add_setting("\"time_zone\": \"{time_zone}\"")
+    run = run_command("config.json {dates}")
+    expect run.exit_code == 3 and run.stdout == ""
+    expect run.stderr.ends_with(" (stopped at {first})\n")
+  })
+}
+
+table BadRange | dates: Str                               | message: Str {
+  too_long     | "--date 2026-03-01 --through 2026-04-01" | "--through makes more than 31 days"
+  all_time     | "--date 0000-01-01 --through 9999-12-31" | "--through makes more than 31 days"
+  backward     | "--date 2027-01-06 --through 2027-01-05" | "--through is before --date"
+  no_start     | "--through 2027-01-06"                   | "--through needs --date"
+  no_date      | "--date 2026-02-27 --through 2026-02-29" | "--through must be a date"
+  no_value     | "--date 2026-02-27 --through"            | "--through needs a value"
+}
+
+test "a wrong --through is refused by name" {
+  range = each(BadRange.all)
+  with_tool(() => {
+    set_pace("north", 86_400)
+    add_setting(`"time_zone": "Europe/Berlin"`)
+    expect_refusal("config.json {range.dates}", range.message)
+  })
+}
+
+test "if any day would be refused alone, it's named, and no day is sent" {
+  with_tool(() => {
+    add_setting(`"time_zone": "Pacific/Apia"`)
+    expect_refusal("config.json --date 2027-03-02", ": that day hasn't begun\n")
+    expect_refusal(
+      "config.json --date 2027-02-27 --through 2027-03-03",
+      ": that day hasn't begun (2027-03-02)\n",
+    )
+    expect_refusal(
+      "config.json --date 2011-12-29 --through 2011-12-31",
+      ": that date doesn't divide into 15-minute intervals (2011-12-30)\n",
+    )
+  })
+}
+
+test "the help describes --through" {
+  with_tool(() => {
+    expect run_command("--help").stdout.contains("--through YYYY-MM-DD  balance each day from")
   })
 }
 
