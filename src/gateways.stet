@@ -1,5 +1,4 @@
 // Fetches each gateway's file, no faster than the gateway tolerates.
-import rate_limit
 import semaphore
 import tasks
 import web
@@ -152,9 +151,8 @@ fn is_timeout(outcome: web.SendResult) -> Bool {
 fn client_for(gateway: Gateway, patience: Patience) -> web.Client {
   pace = gateway.time_between_requests
 
-  // A turn under `max_rate` counts from before the connection is made, so a request that was slow
-  // to connect could arrive just ahead of the next one. The wait between attempts starts only when
-  // one has ended, so it's never shorter than the pace either.
+  // The waits between attempts keep the pace, since each starts only when an attempt has ended. The
+  // client has no `max_rate`, under which one day's Retry-After would also hold back the next day.
   retry = web.Retry {
     ..patience.retry(),
     first_delay: max(config.first_backoff, pace),
@@ -165,10 +163,5 @@ fn client_for(gateway: Gateway, patience: Patience) -> web.Client {
     time_limit: (patience.timeout + config.longest_backoff + pace * 2) * patience.attempts,
   }
 
-  web.Client {
-    site: gateway.site,
-    timeout: patience.timeout,
-    retry,
-    max_rate: rate_limit.WindowLimit { n: 1, per: pace },
-  }
+  web.Client { site: gateway.site, timeout: patience.timeout, retry }
 }

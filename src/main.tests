@@ -622,6 +622,71 @@ test "a failed upload stops the run, and the day that it names is the one to sta
   })
 }
 
+test "a gateway that was unreachable for one day has all of its attempts again for the next" {
+  failure = each(
+    FakeResponse { status: 0 },
+    FakeResponse { status: 500 },
+    FakeResponse { status: 429, headers: [("retry-after", "36000")] },
+    FakeResponse { status: 503, headers: [("retry-after", "36000")] },
+  )
+  with_tool(() => {
+    Peers.script("south", "2027-01-02", failure)
+    Peers.script("south", "2027-01-03", FakeResponse { status: 502 })
+    since = checkpoint()
+    expect run_command(three_days).exit_code == 1
+    expect since.outgoing_calls("GET")
+        .count(poll => poll.peer == "south" and poll.text.contains("to=2027-01-04"))
+      == 4
+    expect Peers.uploads.values().map(upload => upload.decoded().gateways[1].status)
+      == [:unreachable, :unreachable, :fetched]
+  })
+}
+
+// What a gateway does whenever it's asked for one day's file.
+type Mood = as_usual | gone | dropping | failing | silent | busy | away | garbled | sparse(wh: i32)
+
+fn Mood.reply(self, date: Str) -> FakeResponse? {
+  match self {
+    :as_usual => none
+    :gone => FakeResponse { status: 404 }
+    :dropping => FakeResponse { status: 0 }
+    :failing => FakeResponse { status: 500 }
+    :silent => FakeResponse { delay_ms: 40_000 }
+    :busy => FakeResponse { status: 429, headers: [("retry-after", "100")] }
+    :away => FakeResponse { status: 503, headers: [("retry-after", "36000")] }
+    :garbled => FakeResponse { body: "<html>" }
+    // These two readings are next to midnight, so they'd close a gap if another day could see them.
+    :sparse(wh) => FakeResponse {
+      body: "meter,start,wh\nM1,{date}T00:00:00+01:00,{wh}\nM1,{date}T23:30:00+01:00,{wh}\n",
+    }
+  }
+}
+
+test "whatever a gateway does each day, the days are just as if run alone, and its pace is kept" (
+  moods: [Mood; 3],
+  pace: PaceSeconds,
+) {
+  dates: List<Text> = ["2026-10-24", "2026-10-25", "2026-10-26"]
+  with_tool(() => {
+    add_setting(`"attempts": 2, "time_zone": "Europe/Berlin"`)
+    set_pace("south", pace)
+    for at, date in dates {
+      if moods[at].reply(date) is some(reply) { Peers.script("south", date, reply) }
+    }
+
+    since = checkpoint()
+    together = run_command("config.json --date 2026-10-24 --through 2026-10-26")
+    (uploads, polls) = (Peers.uploads.values(), poll_times(since, "south"))
+    for at in 1..polls.size { expect polls[at] - polls[at - 1] >= pace * 1000 }
+
+    alone = dates.map(date => run_command("config.json --date {date}"))
+    expect uploaded_dates() == dates + dates and Peers.uploads.values() == uploads + uploads
+    expect poll_times(since, "south").size == 2 * polls.size
+    expect together.stdout == alone.map(run => run.stdout).join("")
+    expect together.exit_code == alone.map(run => run.exit_code).max()
+  })
+}
+
 test "a run may have 1 to 31 days, by the calendar, and its options in either order" {
   (dates, time_zone, first) = each<(Str, Str, Str)>(
     ("--date 2027-01-02 --through 2027-01-06", "UTC", "2027-01-02"),
