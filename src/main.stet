@@ -1,5 +1,6 @@
 // feeder-balance CONFIG [--date YYYY-MM-DD [--through YYYY-MM-DD]]
 import cli
+import client
 import io
 import settings
 import time
@@ -161,7 +162,8 @@ fn main() -> u8 {
 
   var has_every_file = true
   for day in days {
-    uploaded = reconcile(setup, day, began) catch e {
+    // Each day has its own connections, since one that was kept may close just as it's used again.
+    uploaded = with Http = client.new_pool() { reconcile(setup, day, began) } catch e {
       stopped: LogLine = if options.through is none { "" } else { " (stopped at {day.date})" }
       if e.had_no_effect() {
         return Exit.not_uploaded.with_message("can't upload the report: {e}{stopped}")
