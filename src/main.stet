@@ -67,7 +67,7 @@ fn reconcile(setup: Config, day: Day, began: MonotonicTime) -> Report {
   // It ranks each feeder that has a loss, once, and no other.
   claim before reporting_server.upload(_, _, documents) { documents.report.ranks_each_once() }
 
-  // What's uploaded is worked out from the files that this run fetched, each from its own gateway.
+  // What's uploaded is worked out from the files that this call fetched, each from its own gateway.
   // Each was asked for enough of the days on each side to measure a gap across midnight.
   claim before reporting_server.upload(_, _, documents) {
     any Collection.of(_, _, _) returned collected {
@@ -88,8 +88,30 @@ fn reconcile(setup: Config, day: Day, began: MonotonicTime) -> Report {
     }
   }
 
+  // It depends on nothing but the config, the day and the files, so not on a run's other days.
+  claim before reporting_server.upload(_, _, documents) {
+    window = Window { day, margin: u8(setup.rules.max_gap) }
+    any gateways.fetch_all(_, _, _, _) returned files {
+      files.size == setup.gateways.size
+        and documents == report.write(
+          setup.feeders,
+          Collection.of(setup.gateways, files, window),
+          day,
+          setup.rules,
+        )
+    }
+  }
+
+  // Each gateway's first wait counts from when this day's work began.
+  claim before gateways.fetch_all(_, _, _, since) { since == began }
+
   // It's uploaded once, to the config's server, and the summary is of that report.
   claim reporting_server.upload.calls.size <= 1
+  claim before reporting_server.upload(_, _, documents) { documents.report.date == day.date }
+  claim if succeeds {
+    reporting_server.upload called and reporting_server.upload never failed
+  }
+
   claim if succeeds {
     any reporting_server.upload(server, _, documents) returned _ {
       server == setup.reporting_server and documents.report == result
@@ -119,8 +141,30 @@ fn print_summary(uploaded: Report) {
   }
 }
 
+spec fn Options.days_asked(self) -> Int {
+  if @date is some(first) and @through is some(last) {
+    last.day_number() - first.day_number() + 1
+  } else {
+    1
+  }
+}
+
+// Whether `date` is the one to balance once `done` days have been.
+spec fn Options.asks_for(self, date: time.Date, done: Int) -> Bool {
+  done < @days_asked()
+    and if @date is some(first) { date.day_number() == first.day_number() + done } else { true }
+}
+
+spec fn is_day_in(day: Day, local: zone.Zone) -> Bool { Day.of(day.date, local) == day }
+
 // Every day is checked before the first is balanced, so that a run that's refused sends nothing.
 fn chosen_days(options: Options, local: zone.Zone, now: Moment) -> List<Day> fails Mistake {
+  claim if succeeds {
+    result.size == options.days_asked() and every at, day in result {
+      options.asks_for(day.date, at) and is_day_in(day, local) and day.start_of(0) <= now
+    }
+  }
+
   first =
     options.date else local.to_local(now).date.plus_days(-1) else panic("today has a yesterday")
   last = options.through else return [begun_day(first, local, now)]
@@ -139,6 +183,36 @@ fn main() -> u8 {
   // A run doesn't start a day over, which would upload a second report.
   claim before reconcile(_, day, _) {
     reconcile never failed and every reconcile(_, earlier, _) returned _ { earlier.date < day.date }
+  }
+
+  // The days are uploaded oldest first, and each only once all of those before it have been.
+  claim before reporting_server.upload(_, _, documents) {
+    reporting_server.upload never failed and any cli.read<Options>(_, _, _, _, _) returned options {
+      options.asks_for(documents.report.date, reporting_server.upload.calls.size)
+    }
+  }
+
+  // A run that exits with 0 or 1 has uploaded every day that was asked for, unless it showed help.
+  claim if result <= 1 { reporting_server.upload never failed }
+  claim if result <= 1 {
+    cli.read<Options> failed or any cli.read<Options>(_, _, _, _, _) returned options {
+      reporting_server.upload.calls.size == options.days_asked()
+    }
+  }
+
+  // It's 0 only if every gateway's file was fetched on every day, and 1 only if one wasn't.
+  claim if result <= 1 {
+    (result == 0) == every reconcile(_, _, _) returned uploaded {
+      every gateway in uploaded.gateways { gateway.status is :fetched }
+    }
+  }
+
+  // A day is the same in any run: it follows from its date and the config's time zone.
+  claim before reconcile(setup, day, _) { is_day_in(day, setup.time_zone) }
+
+  // A day's waits for the gateways count from a time after the days before it had ended.
+  claim before reconcile(_, _, began) {
+    after reconcile(_, _, _) returned _ { Clock.monotonic() returned began }
   }
 
   // No report is made of nothing, since it could replace a good one or pass for one.
@@ -161,7 +235,9 @@ fn main() -> u8 {
   }
 
   var has_every_file = true
-  for day in days {
+  for done, day in days {
+    invariant reporting_server.upload never failed and reporting_server.upload.calls.size == done
+
     // Each day has its own connections, since one that was kept may close just as it's used again.
     uploaded = with Http = client.new_pool() { reconcile(setup, day, began) } catch e {
       stopped: LogLine = if options.through is none { "" } else { " (stopped at {day.date})" }

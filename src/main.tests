@@ -687,6 +687,21 @@ test "whatever a gateway does each day, the days are just as if run alone, and i
   })
 }
 
+test "whatever fails, no day is skipped or done twice, and the run says how far it got" {
+  dates: List<Text> = ["2027-01-02", "2027-01-03", "2027-01-04"]
+  with_tool(() => {
+    run = simulate(() => run_command(three_days))
+    (kept, printed) = (uploaded_dates(), run.stdout.count("Uploaded the report"))
+    expect kept == dates.first_items(kept.size) and printed <= kept.size
+    if run.exit_code is 0 | 1 { expect kept == dates and printed == dates.size }
+    if run.exit_code == 2 { expect kept.is_empty() }
+    if run.exit_code == 3 { expect kept.size == printed }
+    if run.exit_code is 3 | 4 {
+      expect kept.size <= printed + 1 and run.stderr.ends_with(" (stopped at {dates[printed]})\n")
+    }
+  })
+}
+
 test "a run may have 1 to 31 days, by the calendar, and its options in either order" {
   (dates, time_zone, first) = each<(Str, Str, Str)>(
     ("--date 2027-01-02 --through 2027-01-06", "UTC", "2027-01-02"),
