@@ -9,6 +9,7 @@ where every reading is real.
     stet release -o out/feeder-balance
     out/feeder-balance config.json                    # yesterday
     out/feeder-balance config.json --date 2027-01-06
+    out/feeder-balance config.json --date 2027-01-02 --through 2027-01-06
 
 ```json
 {
@@ -77,6 +78,21 @@ first three are named, in the config's order with the head first.
 | 4 | The server didn't confirm the upload, so it may or may not have the report |
 | 101, 141 | The summary couldn't be printed after the upload, or the pipe was closed. A bug gives 101 too |
 
+### Several days
+`--through` balances each day from `--date` through that one, oldest first. That's 1 to 31 days. Each
+is done as if it had been run alone, with its own waits, attempts, report, CSV and upload, and its
+summary is printed once it's uploaded.
+
+When every day has been uploaded, the exit code is 1 if a gateway was unreachable or unreadable for
+any of them, and otherwise 0. If a day's upload fails or isn't confirmed, the run stops with 3 or 4.
+The earlier days stay uploaded, and the message ends with the day to start again from:
+
+    feeder-balance: can't upload the report: … (stopped at 2027-01-04)
+
+It exits with 2, and sends nothing, if `--through` isn't a date, comes without `--date`, is before
+it or makes more than 31 days, or if any of the days would be refused alone. A closed pipe, as after
+`| head`, ends the run with 141, so later days may not have been uploaded.
+
 ## What it reads and sends
 There's no sign-in, at a gateway or at the reporting server.
 
@@ -138,19 +154,27 @@ Proved, for any readings:
   no loss is left out. The CSV has one row for each of those intervals, in order, and no other.
 - The report lists every gap of a feeder's meters, and nothing that isn't one. Each is whole, as far
   as it lies in the day, and is called filled exactly when it was.
-- A meter's readings are the ones read under its id from the file that its own gateway sent in this
-  run. If no file came, it has none.
+- A meter's readings are the ones read under its id from the file that its own gateway sent for that
+  day in this run. If no file came, it has none.
 - The upload begins only after the fetch from every gateway has ended, with a file or as
   unreachable. The report names every gateway, and calls it unreachable exactly when no file came.
 - What's posted to the config's server is a form with that date, that report as JSON, and that CSV.
-  A run makes at most one upload, with its retries, under a key made of random bytes drawn for it.
-  That succeeds exactly when the server accepted the post and wasn't seen to leave part of it unread.
+  A run makes at most one upload for a day, with its retries, under a key made of random bytes drawn
+  for it. That succeeds exactly when the server accepted the post and wasn't seen to leave part of it
+  unread.
+- A day's report and CSV depend only on the config, the date and what was fetched for that day, so
+  the same files give the same ones whether or not it's run alone.
+- Days are uploaded from `--date` on, oldest first, with none skipped or done twice, none past
+  `--through`, and none after an upload that failed or wasn't confirmed. A run that exits with 0 or 1
+  has uploaded every day that was asked for, unless it only showed the help. It's 1 exactly when a
+  gateway was unreachable or unreadable for one of them.
 - A config that's accepted has no two gateways or feeders with one name, and no feeder with a meter
   twice or at an unknown gateway. Each feeder's meters are among those that are read from their
   gateway's file.
 - No gateway is polled and no report is made unless the config has a feeder and the day has begun.
   A run that exits with 2 has sent nothing.
-- A gateway's first request waits until its time between requests has passed since the run began.
+- A gateway's first request waits until its time between requests has passed since the run began,
+  and on each later day, since the day before ended.
 - The check on an attempt lets a file with neither a length nor chunks through only if it ends with a
   line ending. That every attempt goes through that check is only tested.
 
@@ -182,12 +206,15 @@ Only tested:
   are taken. A file that's cut off over https has no test.
 - That a timeout is named, wherever the last attempt stalls.
 - That a day is refused until just the moment that it begins, in six time zones.
-- That each run's key is new and its retries share it, against a server that drops a repeated key.
+- That `--through` is held to 1 to 31 days, and the day that a stopped run names.
+- That one day's trouble, such as a Retry-After or a dropped connection, costs the next day nothing.
+  Runs of 3 days with generated faults, and one of 31 days, are compared with their days run alone.
+- That each upload's key is new and its retries share it, against a server that drops a repeated key.
 - The summary and the exit codes, against fake servers and simulated faults. That includes the
   summary's order, and which meters it calls silent.
 - Size: a gateway with 60,000 meters takes about 5 seconds and 530 MB. Every gateway's file is held
   in memory at once, so that adds up over the gateways. 30,000 small feeders take about 3 seconds
-  and 760 MB.
+  and 760 MB. Days add time but not memory: 31 days of those 60,000 meters take about 145 seconds.
 
 Checked at run time: looking up a meter whose gateway wasn't polled stops the program, though the
 config's check leaves no such meter.
