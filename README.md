@@ -133,62 +133,69 @@ The upload is one multipart POST to `report_url`, with an `Idempotency-Key` head
 | `incomplete` | A meter is in a gap that wasn't filled, so the energies are left blank |
 
 ## What's proved, and what's only tested
-Proved, for any readings:
+Proved of the balances, for any readings:
 - An interval is a loss exactly when the head and every downstream meter have a real reading there,
-  and the balance of those readings, less the expected energy, is above the threshold. Any other is
-  `no_loss` if its readings are all real, and only those two kinds go into a day's totals.
-- Expected energy is the feeder's own percentage of the head's energy, ignoring the sign and rounded
-  up, plus each of its loads that's on by the local clock as the interval starts. It's never
-  negative, expected plus unexplained is exactly the balance, and no sum of them overflows.
-- Expected energy can turn a `loss` into `no_loss`, and changes no other status and no balance. With
-  a percentage of 0 and no loads, it's 0.
-- The ranking names each feeder with a loss once, and no other, largest `loss_wh` first and ties in
-  the config's order. `unchecked` names just the feeders with no interval whose readings are all
-  real, in the config's order.
+  and their balance, less the expected energy, is above the threshold. Any other interval whose
+  readings are all real is `no_loss`. Only those two kinds go into a day's totals.
 - A gap is filled exactly when it has a reading on each side and is no longer than the limit. Each
   filled value lies between those two, within half a watt-hour of the line that joins them. A real
   reading is never changed.
-- An interval has a balance unless a meter is in an unfilled gap, and it's exactly the head's energy
-  minus the downstream sum. Neither it nor a day's totals can overflow.
-- Each feeder's losses, counts and totals in the report are those of its own meters' intervals, and
-  no loss is left out. The CSV has one row for each of those intervals, in order, and no other.
+- An interval has a balance unless a meter is in an unfilled gap. The balance is exactly the head's
+  energy minus the downstream sum, and is exactly expected plus unexplained. None of these can
+  overflow, and neither can a day's totals.
+- Expected energy is the feeder's own percentage of the head's energy, ignoring the sign and rounded
+  up, plus each of its loads that's on by the local clock as the interval starts. It's never
+  negative, and it's 0 with a percentage of 0 and no loads.
+- Expected energy can turn a `loss` into `no_loss`, and changes no other status and no balance.
+
+Proved of the report:
+- A meter's readings are the ones read under its id from the file that its own gateway just sent. If
+  no file came, it has none.
+- Each feeder's losses, counts and totals are those of its own meters' intervals, and no loss is left
+  out. The CSV has one row for each of those intervals, in order, and no other.
 - The report lists every gap of a feeder's meters, and nothing that isn't one. Each is whole, as far
   as it lies in the day, and is called filled exactly when it was.
-- A meter's readings are the ones read under its id from the file that its own gateway sent for that
-  day in this run. If no file came, it has none.
-- The upload begins only after the fetch from every gateway has ended, with a file or as
-  unreachable. The report names every gateway, and calls it unreachable exactly when no file came.
-- What's posted to the config's server is a form with that date, that report as JSON, and that CSV.
-  A run makes at most one upload for a day, with its retries, under a key made of random bytes drawn
-  for it. That succeeds exactly when the server accepted the post and wasn't seen to leave part of it
-  unread.
-- A day's report and CSV depend only on the config, the date and what was fetched for that day, so
-  the same files give the same ones whether or not it's run alone.
-- Days are uploaded from `--date` on, oldest first, with none skipped or done twice, none past
-  `--through`, and none after an upload that failed or wasn't confirmed. A run that exits with 0 or 1
-  has uploaded every day that was asked for, unless it only showed the help. It's 1 exactly when a
-  gateway was unreachable or unreadable for one of them.
+- The ranking names each feeder with a loss once, and no other, largest `loss_wh` first and ties in
+  the config's order. `unchecked` names just the feeders with no interval whose readings are all
+  real, in the config's order.
+- The report names every gateway, and calls it unreachable exactly when no file came. Whether a file
+  that came is called `fetched` or `unreadable` is only tested.
+- A day's report and CSV depend only on the config, the date and the files, so the same files give
+  the same ones whether or not the day is run alone.
+
+Proved of a run:
 - A config that's accepted has no two gateways or feeders with one name, and no feeder with a meter
-  twice or at an unknown gateway. Each feeder's meters are among those that are read from their
-  gateway's file.
+  twice or at an unknown gateway. Every feeder's meters are looked for in their gateway's file.
 - No gateway is polled and no report is made unless the config has a feeder and the day has begun.
   A run that exits with 2 has sent nothing.
 - A gateway's first request waits until its time between requests has passed since the run began,
-  and on each later day, since the day before ended.
-- The check on an attempt lets a file with neither a length nor chunks through only if it ends with a
-  line ending. That every attempt goes through that check is only tested.
+  and on each later day, since the day before ended. The waits between its retries are only tested.
+- A day's upload begins only once every gateway has sent its file or been marked unreachable.
+- The post goes to the config's server, and has that day's date, report and CSV. A run uploads a day
+  at most once, not counting retries, under a key that's drawn at random for it. The upload counts as
+  done exactly when the server accepted it and wasn't seen to leave part of it unread.
+- Days are uploaded from `--date` on, oldest first, with none skipped or done twice, none past
+  `--through`, and none after an upload that failed or wasn't confirmed.
+- If its command line was accepted, a run that exits with 0 or 1 has uploaded every day that was asked
+  for. It's 1 exactly when one of those reports calls a gateway unreachable or unreadable.
+
+Proved of a gateway's file:
+- A row can only give a reading to the meter that it names, in the interval that starts at its time,
+  with its own value.
+- A good row's reading is kept, unless that meter has a bad row in the same interval, which then has
+  no reading. Here a row is bad if it's off the quarter hour, has a `wh` that's neither blank nor a
+  whole number, or disagrees with another row. It spoils no other meter or interval.
+- A line that isn't CSV can only take readings away.
+- The check for a cut-off file passes one with neither a length nor chunks only if it ends with a line
+  ending. That every attempt is checked is only tested.
 
 Where the proofs stop:
-- They begin at a file's rows. A row can only give a reading to the meter that it names, in the
-  interval that starts at its time, with its own value. A good one is kept unless another row casts
-  doubt on it. A row casts doubt only on its own meter and interval, and does so exactly when it's
-  off the quarter hour, has a `wh` that's neither blank nor a whole number, or disagrees with another
-  row. That interval then has no reading.
-- Splitting a file into rows, and passing each one on, are only tested. So is finding the meter and
-  time in a line that isn't CSV, though it's proved that doing so can only take readings away.
-- They end where the post is handed to the HTTP client, and don't say that an upload succeeds.
-- They take the config's values, the day, the time now and the time that the run began as given, and
-  assume the claims of Stet's own libraries.
+- They begin at a file's rows. Splitting a file into rows and cells, passing each row on, and finding
+  the meter and time in a line that isn't CSV are only tested.
+- They end where a request is handed to the HTTP client. They don't say how many attempts a gateway
+  gets or how long each has, or that an upload succeeds.
+- They take the options, the config's values, the time now and the time that the run began as given,
+  and assume the claims of Stet's own libraries.
 
 Only tested:
 - Reading the config, with its percentages and loads, refusing two gateways at one address, and
@@ -206,15 +213,17 @@ Only tested:
   are taken. A file that's cut off over https has no test.
 - That a timeout is named, wherever the last attempt stalls.
 - That a day is refused until just the moment that it begins, in six time zones.
-- That `--through` is held to 1 to 31 days, and the day that a stopped run names.
+- That a wrong command line exits with 2, that a run without `--date` balances yesterday, that
+  `--through` is held to 1 to 31 days, and the day that a stopped run names.
 - That one day's trouble, such as a Retry-After or a dropped connection, costs the next day nothing.
   Runs of 3 days with generated faults, and one of 31 days, are compared with their days run alone.
 - That each upload's key is new and its retries share it, against a server that drops a repeated key.
-- The summary and the exit codes, against fake servers and simulated faults. That includes the
-  summary's order, and which meters it calls silent.
-- Size: a gateway with 60,000 meters takes about 5 seconds and 530 MB. Every gateway's file is held
-  in memory at once, so that adds up over the gateways. 30,000 small feeders take about 3 seconds
-  and 760 MB. Days add time but not memory: 31 days of those 60,000 meters take about 145 seconds.
+- The summary, and the choice between exit codes 3 and 4, against fake servers and simulated faults.
+  That includes the summary's order, and which meters it calls silent.
+- Size: with `max_gap_intervals` at 4, a gateway with 60,000 meters takes about 5 seconds and 530 MB.
+  At 96, its file is over the limit of 256 MiB. Every gateway's file is held in memory at once, so
+  that adds up over the gateways. 30,000 small feeders take about 3 seconds and 760 MB. Days add time
+  but not memory: 31 days of those 60,000 meters take about 145 seconds.
 
 Checked at run time: looking up a meter whose gateway wasn't polled stops the program, though the
 config's check leaves no such meter.
