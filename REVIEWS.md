@@ -53,3 +53,65 @@ README.md or NOTES.md allows each of these. I tried them, and each could hurt a 
    moment, though it asked for 2 s between requests. A long catch-up could meet the nightly run.
 7. **Is a 2xx enough to confirm a small report?** A server that answered 201 and closed, having read
    only the start of the post, gave exit code 0.
+
+## 2027-01-07, of f0d25a2
+I found two more bugs. The code is as it was for the review above, so its findings stand too.
+
+I ran the built program against fake servers on real sockets, looking where that review didn't:
+- Slow TLS handshakes, 200 https gateways, stalls of 100 s within a long timeout, and a suspended run.
+- HTTP's corners: error pages that break off, damaged chunks, wrong lengths, 1xx, a Retry-After that's
+  a date, and answers that come before the end of a large upload.
+- Files with a second table, lines before the header, a comma in a damaged row, and hourly meters.
+- Configs by a pipe or a link, cut short or with a key twice. Addresses with queries, and IPv6.
+- With the released build, one feeder of 50,000 meters, 20,000 columns, 250 MiB of empty lines or
+  commas, and 10,000 hosts. None took over 11 s.
+
+### Bugs
+1. **Over https, a server that takes over 10 s for its handshake is never reached, whatever
+   `timeout_seconds` is.**
+   - Input: `timeout_seconds` at 120, or the default of 30. An https gateway with a trusted
+     certificate accepts each connection, waits 12 s before its handshake, and then sends a good file.
+   - Right answer: the file is fetched on the first attempt, and the exit code is 0. README.md calls
+     `timeout_seconds` "the time for each attempt, including the whole transfer".
+   - What it did: it gave up each of four attempts after 10 s, and uploaded the day with 96 incomplete
+     intervals. It printed `unreachable (no whole answer within timeout_seconds)` and exited with 1,
+     though the whole run took 55 s. Standard error says that a handshake "gets at most 10 s", and
+     names `Network.connect_timeout`, which the analyst can't set.
+   - A reporting server that does the same gets no report, and the exit code is 3. A gateway that
+     waits 8 s before the handshake, or 12 s after it, is fetched.
+2. **A comma in an unused column keeps a damaged row from casting doubt, which gives a false loss.**
+   This one needs a rare file.
+   - Input: a feeder with head H and meter M. The header is `site,meter,start,wh`, and both read 1000
+     all day, except that M has these two lines for 10:00:
+
+         "Elm St, 4",M,2027-01-05T10:00:00Z,10
+         "Elm St, 4",M,2027-01-05T10:00:00Z,"1000
+
+   - Right answer: M has no reading there, so the interval is `estimated`, as it is when the site is
+     `"Elm St 4"`. NOTES.md says that other columns are ignored, and that a line that isn't CSV takes
+     the reading away if its meter and time can be read between its commas. Both are whole here.
+   - What it did: it trusted the 10, printed `990 Wh lost in 1 interval` and `1 row rejected`, and
+     exited with 0.
+
+### For the owner to decide
+README.md or NOTES.md allows each of these. The first four gave a false loss with exit code 0 and no
+warning, on a feeder whose head and meter use 1000 Wh in every interval.
+1. **Should a file with a second, different header be used?** That header passes for an unlisted
+   meter's row, and the rows below it are read by the first. With `meter,start,wh,volts` for the
+   morning and `meter,start,volts,wh` for the afternoon, volts were read as energy, and 516,960 Wh was
+   lost. A `meter,start,varh` table after the readings turned a gap into a loss of 970 Wh.
+2. **Should a last line with no line ending be trusted if the file has a length?** A file that ended
+   in `…,10` for `…,1000`, as when it's served while being written, lost 990 Wh. So did a whole file
+   whose Content-Length was 2 bytes short.
+3. **Should a meter that reports hourly be noticed?** A head with 4000 Wh on each hour, and a gap limit
+   of 4, lost 72,000 Wh in 24 intervals, with the other 72 estimated. A meter that reports every five
+   minutes is caught.
+4. **Should a gateway's own estimates be told from readings?** A row with `wh` at 0 and `E` in a
+   `quality` column lost 1000 Wh.
+5. **Should a file whose every row is rejected exit with 0?** It does with `1000.0` for `wh`, times
+   with no offset, or a closing comma on each row. The summary counts the rows, but a scheduler sees
+   success, and an empty report is uploaded.
+6. **Should a gateway that's waiting to retry count among the 64?** 640 that refused every connection
+   took 141 s, nearly all of it asleep, where one takes 15 s. `--through` would pay that each day.
+7. **Whose clock should a Retry-After date go by?** A gateway whose clock and `Date` header were an
+   hour fast asked for 15 s in that way. It got one attempt, and was unreachable with "status 503".
