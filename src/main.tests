@@ -7,6 +7,7 @@ import server/scenarios {
   Behavior, CommandResult, FakeResponse, PeerRequest, Peers, checkpoint, peer_address, read_file,
   run_command, set_peer, set_peer_behavior, wait, write_file,
 }
+import ./helpers { sample_day }
 
 with scenarios
 
@@ -468,6 +469,54 @@ test "rows of meters that no feeder lists change nothing that's uploaded or prin
     for (id, start, wh) in others { rows.add("{id.text},{start.text},{wh.text}\n") }
     set_peer_behavior("south", Behavior { body: rows })
     expect run_command("config.json") == run and last_upload() == upload
+  })
+}
+
+// ## Files that can't be taken at their word
+
+// The one feeder is elm, with head H and meter M at the north gateway, which gets one attempt.
+fn with_elm_alone(scene: fn()) {
+  text = offline_config([("north", "north", "")])
+    .replace("http://127.0.0.1:1/north", peer_address("north"))
+    .replace("http://127.0.0.1:1", peer_address("reports"))
+  scenarios.run(main, autostart: false, files: [("config.json", text)], scene)
+}
+
+// Joins what `rows_at` gives for the start of each of these intervals of 2027-01-06.
+fn rows_for(first: Int, end: Int, rows_at: fn(Moment) -> Text) -> Text {
+  List.filled_by(end - first, at => rows_at(sample_day().start_of(first + at))).join("")
+}
+
+fn run_on(north_file: Str) -> CommandResult {
+  set_peer_behavior("north", Behavior { body: north_file })
+  run_command("config.json --date 2027-01-06")
+}
+
+fn unreadable_day(problem: Str) -> CommandResult {
+  stdout = """
+    Uploaded the report for 2027-01-06.
+    feeder elm: not checked, 0 estimated, 96 incomplete
+    gateway north: unreadable ({problem})
+
+    """
+  CommandResult { exit_code: 1, stdout }
+}
+
+test "volts under a second header aren't read as energy" {
+  morning = rows_for(0, 48, start => "H,{start},1000,11000\nM,{start},1000,230\n")
+  afternoon = rows_for(48, 96, start => "H,{start},11000,1000\nM,{start},230,1000\n")
+  with_elm_alone(() => {
+    expect run_on("meter,start,wh,volts\n{morning}meter,start,volts,wh\n{afternoon}")
+      == unreadable_day("line 98: a second header differs from the first")
+  })
+}
+
+test "a table of varh after the readings doesn't turn a gap into a loss" {
+  head = rows_for(0, 96, start => "H,{start},1000\n")
+  meter = rows_for(0, 95, start => "M,{start},1000\n")
+  with_elm_alone(() => {
+    expect run_on("meter,start,wh\n{head}{meter}meter,start,varh\nM,2027-01-06T23:45:00Z,30\n")
+      == unreadable_day("line 193: a second header differs from the first")
   })
 }
 
