@@ -38,3 +38,78 @@ test "rejected rows are counted, and the first is explained" {
     },
   ]
 }
+
+// ## Files of several tables
+
+type Place = Int where 0 <= it <= 4
+
+table Column | title: Str {
+  wh         | "wh"
+  varh       | "varh"
+  volts      | "volts"
+  site       | "site, town"
+  unnamed    | ""
+}
+
+// How a table's columns differ from the first table's. Some changes turn out to change nothing.
+type Change = same | swap(Place, Place) | rename(Place, Column) | add(Place, Column) | drop(Place)
+
+data DrawnTable { change: Change, has_mark: Bool, is_quoted: Bool, has_returns: Bool }
+
+// Every table keeps the columns meter and start.
+fn Change.apply(self, first: [Text]) -> List<Text> {
+  var columns = copy first
+  match self {
+    :same => {}
+    :swap(one, other) => columns.swap(one, other)
+    :add(at, column) => columns.insert(at, column.title)
+    :rename(at, _) | :drop(at) if columns[at] is "meter" | "start" => {}
+    :rename(at, column) => columns[at] = column.title
+    :drop(at) => _ = columns.remove(at)
+  }
+
+  columns
+}
+
+// Its one row says that M1 used 5 Wh in the interval `at`, and has 230 in any other column.
+fn DrawnTable.text(self, columns: [Text], at: Int) -> Text {
+  row = columns.map(column => match column {
+    "meter" => "M1"
+    "start" => "{sample_day().start_of(at)}"
+    "wh" => "5"
+    else => "230"
+  })
+
+  "{if @has_mark { "\u{feff}" } else { "" }}{@line(columns)}{@line(row)}"
+}
+
+fn DrawnTable.line(self, cells: [Text]) -> Text {
+  written = cells.map(cell => if @is_quoted or cell.has(',') { "\"{cell}\"" } else { cell })
+  "{written.join(",")}{if @has_returns { "\r\n" } else { "\n" }}"
+}
+
+test "a file's tables are all read if they have the same columns, and otherwise none is" (
+  swaps: List<(Place, Place)>,
+  first: DrawnTable,
+  later: List<DrawnTable>,
+) {
+  var columns: List<Text> = ["meter", "start", "wh", "volts", "site, town"]
+  for (one, other) in swaps { columns.swap(one, other) }
+
+  var text = first.text(columns, 0), readings = Map<Int, Int>.of_pairs([(0, 5)])
+  for at, each in later {
+    text.add(each.text(each.change.apply(columns), (at + 1) % 96))
+    readings[(at + 1) % 96] = 5
+  }
+
+  collection = collect(:file(text.into_bytes()), download_of([]))
+  kept = collection.readings_of(Meter { gateway: "north", id: "M1" })
+  if later.find_where(each => each.change.apply(columns) != columns) is some(at) {
+    problem = "line {2 * at + 3}: a second header differs from the first"
+    expect kept.is_empty()
+    expect collection.gateways[0] == GatewayReport { name: "north", status: :unreadable, problem }
+  } else {
+    expect kept == readings
+    expect collection.gateways[0] == GatewayReport { name: "north", status: :fetched }
+  }
+}
