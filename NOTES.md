@@ -25,6 +25,7 @@ None.
 14. Given the same files, each day's report and CSV are exactly those of a run for that day alone.
 15. Days are uploaded oldest first, with none skipped or done twice. A run that exits with 0 or 1 has
     uploaded every day that was asked for.
+16. No reading comes from a file that was seen to have two different headers.
 
 ## Other rules
 - Every reading in a file counts as real, so a gateway that makes its own estimates has to leave
@@ -46,6 +47,9 @@ None.
   rows outside the requested time are ignored. A blank `wh` is no reading.
 - A file is unreadable unless it has `meter`, `start` and `wh` once each, spelled just so. Those
   cells are read as UTF-8. A line of over 1 MiB is a bad row.
+- In finding and comparing later headers, spaces and quotes around a name don't count, and one that
+  isn't valid CSV is split at every comma. A file with two different headers counts no rejected rows.
+  If its first header lacks a column, that's its problem.
 - A bad row is left out and counted, the first is explained, and the exit code stays 0. If its
   meter and time can be read, that meter has no reading in that interval, whatever other rows say.
   That covers a `wh` that isn't a 64-bit whole number, a time off the quarter hour, even with a blank

@@ -107,6 +107,13 @@ A row is one line, so that a stray quote can't swallow the rows after it. A gate
 put a line break in a cell, even a quoted one. That makes a bad row, and a line inside the cell that
 looks like a row is read as one, which could show a false loss.
 
+A later line is a header if it has the cells `meter` and `start`, and no time. Unless it has just the
+first header's columns, in their order, the file is unreadable, and its problem is "line N: a second
+header differs from the first". A repeated header changes nothing, even after a byte-order mark. This
+rule can't see a header that spells those two another way, as `Meter` or `id`, or one that's on the
+same line as a row, or columns that change with no header. The rows below are then read by the first
+header, which could show a false loss.
+
 A file that comes with neither a length nor chunks has to end with a line ending. If it doesn't, or
 is empty, it counts as a broken connection: none of its rows is used, and it's retried like any other
 failure. If the last attempt ends so, the gateway is unreachable, and its problem says "cut off".

@@ -74,8 +74,12 @@ fn open(gateway: Gateway, download: Download, window: Window) -> (GatewayReport,
   match download {
     :unreachable(reason) => without_file(name, :unreachable, reason)
     :file(contents) => {
-      file = meter_file.read(contents, gateway.meter_ids, window) catch meter_file.NoHeader {} {
-        return without_file(name, :unreadable, "its file lacks the columns meter, start and wh")
+      file = meter_file.read(contents, gateway.meter_ids, window) catch e {
+        return without_file(name, :unreadable, match e {
+          meter_file.NoHeader(_) => "its file lacks the columns meter, start and wh"
+          meter_file.SecondHeader(second) =>
+            "line {second.line}: a second header differs from the first"
+        })
       }
 
       problem = file.first_rejection.map(first => "line {first.line}: {first.problem.message}")

@@ -41,9 +41,13 @@ pub table RowProblem | message: Str {
 
 pub data NoHeader {}
 
+// A later header differs from the first, so what the file's cells mean isn't known.
+pub data SecondHeader { line: Int }
+
 // Reads the rows of the meters in `ids`. A bad row is counted and left out, so that one faulty
 // meter doesn't cost a whole substation's readings.
-pub fn read(contents: [u8], ids: Set<Text>, window: Window) -> MeterFile fails NoHeader {
+pub fn read(contents: [u8], ids: Set<Text>, window: Window) -> MeterFile
+    fails NoHeader | SecondHeader {
   claim if succeeds {
     every id: Text { result.meters.has(id) == ids.has(id) }
   }
@@ -55,7 +59,14 @@ pub fn read(contents: [u8], ids: Set<Text>, window: Window) -> MeterFile fails N
 
   for line in contents.split('\n') {
     line_number += 1
-    var outcome = rows.add_line(text_of(line, rows.max_row_bytes))
+    text = text_of(line, rows.max_row_bytes)
+    if not rows.names.is_empty() and header_in(text) is some(columns) {
+      check_columns(rows.names)
+      if columns != rows.names.map(name => bare(name)) { fail SecondHeader { line: line_number } }
+      continue
+    }
+
+    var outcome = rows.add_line(text)
 
     // No cell has a line break, so a stray quote mustn't swallow the lines after it.
     if rows.is_mid_row() {
@@ -75,12 +86,36 @@ pub fn read(contents: [u8], ids: Set<Text>, window: Window) -> MeterFile fails N
     }
   }
 
-  for column in ["meter", "start", "wh"] {
-    if rows.names.count(name => name == column) != 1 { fail NoHeader {} }
-  }
-
+  check_columns(rows.names)
   file
 }
+
+fn check_columns(columns: [Text]) {
+  for column in ["meter", "start", "wh"] {
+    if columns.count(name => name == column) != 1 { fail NoHeader {} }
+  }
+}
+
+// Returns the line's cells if it's a header, which has the cells meter and start, and no time.
+fn header_in(line: Str) -> List<Text>? {
+  // This spares nearly every row from being split twice.
+  if not (line.contains("start") and line.contains("meter")) { return none }
+
+  cells = cells_of(line).map(cell => bare(cell))
+  has_time = cells.any(cell => time.parse(cell) is not none)
+  if cells.has("meter") and cells.has("start") and not has_time { cells } else { none }
+}
+
+const padding = ascii_set("\" \t\r")
+
+// A damaged line's quotes can't be relied on, so there every comma ends a cell.
+fn cells_of(line: Str) -> List<Text> {
+  rows = csv.rows(line, ',') catch _ { return line.split(',').map(cell => "{cell}") }
+  rows.join([])
+}
+
+// Files that were joined together may each begin with a byte-order mark.
+fn bare(name: Str) -> Text { name.replace("\u{feff}", "").trim_chars(padding) }
 
 // Of a line that's too long to be a row, this copies just enough to show that it is.
 fn text_of(line: [u8], max_row_bytes: Size) -> Text {
@@ -180,8 +215,6 @@ fn MeterFile.doubt_damaged(edit self, line: [u8], columns: [Text], window: Windo
   at = window.day.interval_containing(start)
   if window.has(at) { @doubt(meter, at) }
 }
-
-const padding = ascii_set("\" \t\r")
 
 // A damaged line's quotes can't be relied on, so every comma ends a cell.
 fn cell_between_commas(line: [u8], columns: [Text], column: Str) -> Str? {

@@ -122,6 +122,31 @@ test "a file that lacks one column is refused" {
   ) fails NoHeader {}
 }
 
+test "a later header counts even if it's padded or damaged, or has no rows below it" {
+  header = each(" meter , start , varh ", `"meter","start","varh`, `meter,start,wh,vo"lts`)
+  expect read_rows(["a,2027-01-06T00:00:00Z,5", "", header]) fails SecondHeader { line: 4 }
+}
+
+test "a line isn't a header if it has a time, or lacks the cell meter or start" {
+  line = each(
+    "meter,2027-01-06T00:00:00Z,5,start",
+    `meter,noon,5,"a,start,b"`,
+    "meter,restart,5,x",
+    "meters,start,5,x",
+  )
+  file = read_text("meter,start,wh,note\n{line}\na,2027-01-06T00:00:00Z,5,x")
+  expect file.of("a") == [(0, 5)] and file.rejected_rows == 0
+}
+
+test "a repeated header isn't a bad row of a meter that's called meter" {
+  file = read_text("meter,start,wh\nmeter,start,wh\nmeter,2027-01-06T00:00:00Z,5", ids: ["meter"])
+  expect file.of("meter") == [(0, 5)] and file.rejected_rows == 0
+}
+
+test "a file whose first header lacks a column is refused for that, whatever comes later" {
+  expect read_text("{each("Readings", "meter,start,wh,wh")}\nmeter,start,wh\n") fails NoHeader {}
+}
+
 test "a damaged row costs no other meter its readings" (junk: List<u8>) {
   other = "m".repeat(junk.size + 1)  // This is too long for the junk to name.
   text = concat(["meter,start,wh\n", junk, "\n{other},2027-01-06T00:00:00Z,5\n"])
