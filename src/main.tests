@@ -520,6 +520,25 @@ test "a table of varh after the readings doesn't turn a gap into a loss" {
   })
 }
 
+test "a damaged row casts doubt on its meter's reading, even after a quoted comma" {
+  site = each(`"Elm St 4"`, `"Elm St, 4"`)
+  rows = rows_for(0, 96, start => {
+    meter = "{site},M,{start}"
+    is_ten = start == sample_day().start_of(40)
+    "{site},H,{start},1000\n{if is_ten { "{meter},10\n{meter},\"1000" } else { "{meter},1000" }}\n"
+  })
+
+  stdout = """
+    Uploaded the report for 2027-01-06.
+    feeder elm: 0 Wh lost in 0 intervals, 1 estimated, 0 incomplete
+    gateway north: 1 row rejected (line 84: it isn't a CSV row with a cell for each column)
+
+    """
+  with_elm_alone(() => {
+    expect run_on("site,meter,start,wh\n{rows}") == CommandResult { stdout }
+  })
+}
+
 // ## The upload
 
 test "an upload that's refused exits with 3" {
