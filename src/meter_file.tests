@@ -265,3 +265,62 @@ test "other columns change nothing, whatever their names, cells and places" (
   expect file.of("a") == [(0, 5)] and file.rejected_rows == 1
   expect file.first_rejection == Rejection { line: 3, problem: :bad_energy }
 }
+
+// ## Lines that aren't CSV
+
+const odd_ids: List<Text> = ["M1", "M12", "Oak Rd, 4, rear", "3/4\" main\""]
+
+type OddId = Int where 0 <= it < 4
+type Cell = meter(OddId) | start(at: Few, is_late: Bool) | other(OtherCell)
+
+table OtherCell | text: Str {
+  blank         | ""
+  energy        | "1000"
+  site          | "Elm St, 4"
+  unlisted      | "M123"
+  another_day   | "2027-01-09T00:00:00Z"
+}
+
+table Flaw    | text: Str {
+  open_quote  | "\"1000"
+  stray_quote | "10\"00"
+  extra_cells | ",,,"
+}
+
+fn Cell.written(self, is_quoted: Bool) -> List<u8> {
+  text: Text = match self {
+    :meter(number) => odd_ids[number]
+    :start(at, is_late) => "{sample_day().start_of(at) + if is_late { 5m } else { 0s }}"
+    :other(other) => other.text
+  }
+
+  if is_quoted { quoted(text) } else { concat([" {text} "]) }
+}
+
+test "a line that isn't CSV takes away just the readings of its meters at its times" (
+  cells: List<(Cell, Bool)>,
+  flaw: Flaw,
+  flaw_at: u8,
+  is_first: Bool,
+) {
+  var written = cells.map(((cell, is_quoted)) => cell.written(is_quoted))
+  written.insert(Int(flaw_at) % (cells.size + 1), concat([flaw.text]))
+  damaged = concat([written.join(","), "\r\n"])
+
+  var good = List<u8>()
+  for id in odd_ids {
+    for at in 0..2 {
+      good.append(concat([quoted(id), ",{sample_day().start_of(at)},5\r\n"]))
+    }
+  }
+
+  rows = if is_first { damaged + good } else { good + damaged }
+  file = read_text(concat(["meter,start,wh\r\n", rows]), ids: odd_ids)
+  expect file.rejected_rows == 1
+  for number, id in odd_ids {
+    is_named = cells.any(((cell, _)) => cell is :meter(named) and named == number)
+    expect file.of(id) == [(0, 5), (1, 5)].filter(((at, _)) => {
+      not (is_named and cells.any(((cell, _)) => cell is :start(given, _) and given == at))
+    })
+  }
+}
