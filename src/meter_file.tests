@@ -150,7 +150,19 @@ test "a file whose first header lacks a column is refused for that, whatever com
 test "a damaged row costs no other meter its readings" (junk: List<u8>) {
   other = "m".repeat(junk.size + 1)  // This is too long for the junk to name.
   text = concat(["meter,start,wh\n", junk, "\n{other},2027-01-06T00:00:00Z,5\n"])
-  expect read_text(text, ids: listed + [other]).of(other) == [(0, 5)]
+  file = read_text(text, ids: listed + [other]) catch SecondHeader(second) {
+    // The junk may be a header, and not a row.
+    line = junk.split('\n').list()[second.line - 2].replace("\"", "").replace("\u{feff}", "")
+    cells = line.split(',').map(cell => cell.trim().utf8_lossy())
+    expect cells.has("meter") and cells.has("start") and cells != ["meter", "start", "wh"]
+    return
+  }
+
+  expect file.of(other) == [(0, 5)]
+}
+
+test "a header that only lacks wh is a second header too" {
+  expect read_rows(["meter,start", "a,2027-01-06T00:00:00Z,5"]) fails SecondHeader { line: 2 }
 }
 
 test "a damaged row casts doubt on its own meter's reading in that interval" {
