@@ -53,9 +53,11 @@ None.
 - A bad row is left out and counted, the first is explained, and the exit code stays 0. If its
   meter and time can be read, that meter has no reading in that interval, whatever other rows say.
   That covers a `wh` that isn't a 64-bit whole number, a time off the quarter hour, even with a blank
-  `wh`, and two rows that disagree. It also covers a line that isn't valid CSV, whose meter and time
-  are looked for between its commas. Such a line is counted whichever meter it names. A row that's
-  simply repeated counts once.
+  `wh`, and two rows that disagree. A row that's simply repeated counts once.
+- A line that isn't valid CSV, or has too few or too many cells, takes away the reading of each
+  listed meter that's named between its commas, at each time that's given there, in whichever
+  columns. Quotes are ignored there, and an id may have commas of its own. Such a line is counted as
+  a bad row whichever meter it names.
 - A gateway's problem says "cut off" whenever its last attempt broke off in the file, even one that
   has a length or chunks.
 - Silence, a broken connection and the statuses 408, 429, 500, 502, 503 and 504 are retried, after

@@ -1,6 +1,7 @@
 // Reads a gateway's file, which is CSV with the columns meter, start and wh.
 import csv
 import time
+import ./damaged_line
 import ./day { Window }
 import ./gaps { Readings }
 
@@ -56,6 +57,7 @@ pub fn read(contents: [u8], ids: Set<Text>, window: Window) -> MeterFile
   options = csv.Options { header_rules: csv.HeaderRules { duplicate_names: :first } }
   var file = MeterFile.empty(), rows = csv.named_line_reader_with(options), line_number = 0
   for id in ids { file.meters[id] = Map() }
+  spellings = damaged_line.Spellings.of(ids)
 
   for line in contents.split('\n') {
     line_number += 1
@@ -78,7 +80,7 @@ pub fn read(contents: [u8], ids: Set<Text>, window: Window) -> MeterFile
       :need_input => {}
       :invalid(_) => {
         file.reject(line_number, :not_csv)
-        file.doubt_damaged(line, rows.names, window)
+        file.doubt_damaged(damaged_line.mentions(line, spellings, window))
       }
       :row => file.add(row_of(rows), window) catch RowProblem(problem) {
         file.reject(line_number, problem)
@@ -201,8 +203,8 @@ fn energy_of(row: Row, is_on_interval: Bool, earlier_wh: Int?) -> Int {
   wh
 }
 
-// A line that can't be taken as a row may still show which meter and interval it was about.
-fn MeterFile.doubt_damaged(edit self, line: [u8], columns: [Text], window: Window) {
+// A line that can't be taken as a row may still show which meters and intervals it was about.
+fn MeterFile.doubt_damaged(edit self, mentioned: damaged_line.Mentions) {
   // It never gives a reading.
   claim every meter: Text, at: Int {
     @reading(meter, at) is none or (old self).reading(meter, at) is not none
@@ -210,19 +212,9 @@ fn MeterFile.doubt_damaged(edit self, line: [u8], columns: [Text], window: Windo
 
   claim @follows(old self)
 
-  meter = cell_between_commas(line, columns, "meter") else return
-  start = time.parse(cell_between_commas(line, columns, "start") else return) else return
-  at = window.day.interval_containing(start)
-  if window.has(at) { @doubt(meter, at) }
-}
-
-// A damaged line's quotes can't be relied on, so every comma ends a cell.
-fn cell_between_commas(line: [u8], columns: [Text], column: Str) -> Str? {
-  for at, cell in line.split(',') {
-    if (try columns.get(at)) == column { return cell.trim_chars(padding).utf8() }
+  for meter in mentioned.meters {
+    for at in mentioned.intervals { @doubt(meter, at) }
   }
-
-  none
 }
 
 fn MeterFile.doubt(edit self, meter: Str, at: Int) {

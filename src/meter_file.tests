@@ -100,7 +100,7 @@ test "a reading isn't trusted because the row that disputes it is broken or unfi
   expect file.of("a") == [] and file.rejected_rows == 1
 }
 
-test "a damaged line's meter and time are found by the header, in quotes or not" {
+test "a damaged line's meter and time are found in any column, in quotes or not" {
   good = "start,wh,meter\r\n2027-01-06T00:00:00Z,5,a\r\n"
   damaged = each("2027-01-06T00:00:00Z,1\",a", `"2027-01-06T00:00:00Z","15","a`)
   expect read_text("{good}{damaged}\r\n").of("a") == []
