@@ -539,6 +539,34 @@ test "a damaged row casts doubt on its meter's reading, even after a quoted comm
   })
 }
 
+test "a file whose every row is rejected is unreadable, and its rows are still counted" {
+  (ending, problem) = each(
+    ("Z,1000.0", "line 2: wh isn't a whole number that fits in 64 bits"),
+    (",1000", "line 2: start isn't an RFC 3339 time"),
+    ("Z,1000,", "line 2: it isn't a CSV row with a cell for each column"),
+  )
+  rows = rows_for(0, 96, start => {
+    clock = "{start}".trim_suffix("Z")
+    "H,{clock}{ending}\nM,{clock}{ending}\n"
+  })
+
+  with_elm_alone(() => {
+    expect run_on("meter,start,wh\n{rows}") == unreadable_day(problem)
+    expect last_upload().decoded().gateways[0].rejected_rows == 192
+  })
+}
+
+test "a file with only a header is fetched, and its meters are silent" {
+  stdout = """
+    Uploaded the report for 2027-01-06.
+    feeder elm: not checked, 0 estimated, 96 incomplete (silent: north/H, north/M)
+
+    """
+  with_elm_alone(() => {
+    expect run_on("meter,start,wh\n") == CommandResult { stdout }
+  })
+}
+
 // ## The upload
 
 test "an upload that's refused exits with 3" {
