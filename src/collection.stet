@@ -28,6 +28,11 @@ pub fn Collection.of(asked: [Gateway], downloads: [Download], window: Window) ->
       and (report.status is :unreachable) == (downloads[at] is :unreachable(_))
   }
 
+  // It's called fetched exactly when its file is of use.
+  claim every at, report in result.gateways {
+    (report.status is :fetched) == is_usable(asked[at], downloads[at], window)
+  }
+
   // Each gateway's readings are those in its own file.
   claim every at, gateway in asked { result.has_file(gateway, downloads[at], window) }
 
@@ -65,9 +70,17 @@ spec fn is_read_from(
   }
 }
 
+// Whether a file came and could be read, and has a reading of a listed meter or no bad row.
+spec fn is_usable(gateway: Gateway, download: Download, window: Window) -> Bool {
+  download is :file(contents)
+    and meter_file.read(contents, gateway.meter_ids, window) returns sent
+    and (sent.rejected_rows == 0 or any _, readings in sent.meters { readings.size > 0 })
+}
+
 fn open(gateway: Gateway, download: Download, window: Window) -> (GatewayReport, MeterFile) {
   claim result.0.name == gateway.name
   claim (result.0.status is :unreachable) == (download is :unreachable(_))
+  claim (result.0.status is :fetched) == is_usable(gateway, download, window)
   claim is_read_from(result.1, gateway, download, window)
 
   name = gateway.name
