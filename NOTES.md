@@ -26,6 +26,7 @@ None.
 15. Days are uploaded oldest first, with none skipped or done twice. A run that exits with 0 or 1 has
     uploaded every day that was asked for.
 16. No reading comes from a file that was seen to have two different headers.
+17. A gateway whose rows were all rejected is never called fetched.
 
 ## Other rules
 - Every reading in a file counts as real, so a gateway that makes its own estimates has to leave
@@ -42,7 +43,7 @@ None.
 - When the clocks go back, a load is on both times that the clock shows its hours. It isn't on in
   hours that the clock skips.
 - A meter whose only readings are on the days before and after is silent, even if the whole day was
-  filled from them. So is one whose rows in the day are all blank or bad.
+  filled from them. So is one whose rows in the day are all blank or bad, in a file that's fetched.
 - A file's rows and columns may come in any order. Other columns, meters that no feeder lists and
   rows outside the requested time are ignored. A blank `wh` is no reading.
 - A file is unreadable unless it has `meter`, `start` and `wh` once each, spelled just so. Those
@@ -50,10 +51,11 @@ None.
 - In finding and comparing later headers, spaces and quotes around a name don't count, and one that
   isn't valid CSV is split at every comma. A file with two different headers counts no rejected rows.
   If its first header lacks a column, that's its problem.
-- A bad row is left out and counted, the first is explained, and the exit code stays 0. If its
-  meter and time can be read, that meter has no reading in that interval, whatever other rows say.
-  That covers a `wh` that isn't a 64-bit whole number, a time off the quarter hour, even with a blank
-  `wh`, and two rows that disagree. A row that's simply repeated counts once.
+- A bad row is left out and counted, and the first is explained. The exit code stays 0 if the file
+  still gives a listed meter a reading, even one that was asked for from the day before or after.
+- If a bad row's meter and time can be read, that meter has no reading in that interval, whatever
+  other rows say. That covers a `wh` that isn't a 64-bit whole number, a time off the quarter hour,
+  even with a blank `wh`, and two rows that disagree. A row that's simply repeated counts once.
 - A line that isn't valid CSV, or has too few or too many cells, takes away the reading of each
   listed meter that's named between its commas, at each time that's given there, in whichever
   columns. Quotes are ignored there, and an id may have commas of its own. Such a line is counted as

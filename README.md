@@ -107,6 +107,9 @@ A row is one line, so that a stray quote can't swallow the rows after it. A gate
 put a line break in a cell, even a quoted one. That makes a bad row, and a line inside the cell that
 looks like a row is read as one, which could show a false loss.
 
+A file that has a rejected row, and gives no listed meter any reading, is unreadable. The report
+still counts its rejected rows, and explains the first. A file with only a header is fetched.
+
 A later line is a header if it has the cells `meter` and `start`, and no time. Unless it has just the
 first header's columns, in their order, the file is unreadable, and its problem is "line N: a second
 header differs from the first". A repeated header changes nothing, even after a byte-order mark. This

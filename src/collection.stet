@@ -96,7 +96,9 @@ fn open(gateway: Gateway, download: Download, window: Window) -> (GatewayReport,
       }
 
       problem = file.first_rejection.map(first => "line {first.line}: {first.problem.message}")
-      (GatewayReport { name, status: :fetched, rejected_rows: file.rejected_rows, problem }, file)
+      is_useless = file.rejected_rows != 0 and file.meters.all((_, readings) => readings.is_empty())
+      status: GatewayStatus = if is_useless { :unreadable } else { :fetched }
+      (GatewayReport { name, status, rejected_rows: file.rejected_rows, problem }, file)
     }
   }
 }

@@ -27,7 +27,8 @@ test "a gateway with no file, or one that isn't meter readings, is named with th
 }
 
 test "rejected rows are counted, and the first is explained" {
-  collection = collect(download_of([]), download_of(["M1,noon,5", "M1"]))
+  collection =
+    collect(download_of([]), download_of(["M1,noon,5", "M1", "M2,2027-01-06T00:00:00Z,5"]))
   expect collection.gateways == [
     GatewayReport { name: "north", status: :fetched },
     GatewayReport {
@@ -37,6 +38,26 @@ test "rejected rows are counted, and the first is explained" {
       problem: "line 2: start isn't an RFC 3339 time",
     },
   ]
+}
+
+// A row that follows one of M1's that's rejected.
+table NextRow | text: Str                   | status: GatewayStatus {
+  good        | "M2,2027-01-06T00:00:00Z,0" | :fetched
+  in_margin   | "M2,2027-01-05T23:45:00Z,5" | :fetched
+  blank       | "M2,2027-01-06T00:00:00Z,"  | :unreadable
+  unlisted    | "X9,2027-01-06T00:00:00Z,5" | :unreadable
+  another_day | "M2,2027-01-09T00:00:00Z,5" | :unreadable
+  in_doubt    | "M1,2027-01-06T00:00:00Z,5" | :unreadable
+}
+
+test "a file with a rejected row is fetched only if a listed meter is left with a reading" {
+  next = each(NextRow.all)
+  download = download_of(["M1,2027-01-06T00:00:00Z,5.0", next.text])
+  collection =
+    Collection.of([gateway_named("north")], [download], Window { day: sample_day(), margin: 1 })
+  problem = "line 2: wh isn't a whole number that fits in 64 bits"
+  expect collection.gateways
+    == [GatewayReport { name: "north", status: next.status, rejected_rows: 1, problem }]
 }
 
 // ## Files of several tables

@@ -423,7 +423,8 @@ test "the summary tells of a file that can't be read, and of rejected rows" {
     unreadable = run_command("config.json")
     expect unreadable.exit_code == 1 and unreadable.stdout.contains("gateway south: unreadable")
 
-    set_peer_behavior("south", Behavior { body: "meter,start,wh\nM1,noon,5\n" })
+    rows = "meter,start,wh\nM1,noon,5\nM1,2027-02-28T00:00:00Z,5\n"
+    set_peer_behavior("south", Behavior { body: rows })
     damaged = run_command("config.json")
     expect damaged.exit_code == 0 and damaged.stdout.contains("south: 1 row rejected (line 2: ")
   })
@@ -431,7 +432,7 @@ test "the summary tells of a file that can't be read, and of rejected rows" {
 
 test "a faulty meter that no feeder lists doesn't hide the problem of one that's listed" {
   with_tool(() => {
-    rows = "meter,start,wh\nX9,2027-02-28T00:00:00Z,0.5\nM1,noon,5\n"
+    rows = "meter,start,wh\nX9,2027-02-28T00:00:00Z,0.5\nM1,noon,5\nM1,2027-02-28T00:00:00Z,5\n"
     set_peer_behavior("south", Behavior { body: rows })
     expect run_command("config.json").stdout.contains("south: 1 row rejected (line 3: start isn't")
   })

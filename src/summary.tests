@@ -59,7 +59,8 @@ test "the first three silent meters are named, from the head on, and any more ar
 }
 
 test "a meter isn't silent if its gateway is unreachable or unreadable" {
-  south = each<Download>(:unreachable("timed out"), :file(copy "<html>".bytes))
+  all_rejected = file_of([row("M0", 5, "0.5")])
+  south = each<Download>(:unreachable("timed out"), :file(copy "<html>".bytes), all_rejected)
   expect lines_for([feeder_of("oak", "south/M0 north/M0")], file_of([]), south)
     == ["feeder oak: not checked, 0 estimated, 96 incomplete (silent: north/M0)"]
 }
@@ -70,7 +71,7 @@ test "only a real reading within the day keeps a meter from being silent" {
   expect lines_for(oak, around, file_of([]))
     == ["feeder oak: not checked, 96 estimated, 0 incomplete (silent: north/M0)"]
 
-  unusable = file_of([row("M0", 5, ""), row("M1", 5, "0.5")])
+  unusable = file_of([row("M0", 5, ""), row("M1", 5, "0.5"), row("M2", 5, "1")])
   expect lines_for(oak, unusable, file_of([]))
     == ["feeder oak: not checked, 0 estimated, 96 incomplete (silent: north/M0, north/M1)"]
 
