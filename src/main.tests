@@ -855,6 +855,41 @@ test "the help describes --through" {
   })
 }
 
+// ## A Retry-After, from one day to the next
+
+const five_days = "config.json --date 2027-01-02 --through 2027-01-06"
+
+fn keep_north_busy(seconds: Int) {
+  headers: List<(Text, Text)> = [("retry-after", "{seconds}")]
+  set_peer_behavior("north", Behavior { response: :status(429), headers })
+}
+
+test "a gateway that asks for an hour is asked once in a run, and every day is still uploaded" {
+  with_tool(() => {
+    keep_north_busy(3600)
+    since = checkpoint()
+    (run, took_ms) = timed_run(five_days)
+    expect poll_times(since, "north").size == 1 and poll_times(since, "south").size == 5
+    expect run.exit_code == 1 and uploaded_dates().size == 5 and took_ms < 6000
+    expect run.stdout.count("gateway north: unreachable (it answered with status 429)\n") == 5
+
+    // A new run starts afresh.
+    expect run_command(five_days) == run and poll_times(since, "north").size == 2
+  })
+}
+
+test "a Retry-After on a day's last attempt is waited out on the next day" {
+  with_elm_alone(() => {
+    keep_north_busy(5)
+    since = checkpoint()
+    expect run_command(five_days).exit_code == 1
+
+    times = poll_times(since, "north")
+    expect times.size == 5
+    for at in 1..times.size { expect 5000 <= times[at] - times[at - 1] < 5100 }
+  })
+}
+
 // ## The command line and the config
 
 test "the day is yesterday in the config's time zone, unless a date is given" {
