@@ -890,6 +890,69 @@ test "a Retry-After on a day's last attempt is waited out on the next day" {
   })
 }
 
+table Status | code: Int {
+  ok         | 200
+  moved      | 301
+  gone       | 404
+  busy       | 429
+  failing    | 500
+  away       | 503
+}
+
+type RestSeconds = Int where 0 <= it <= 600
+type FewAttempts = Int where 1 <= it <= 3
+
+// What a gateway says whenever it's asked for one day's file.
+data Answer { status: Status, rest: RestSeconds? }
+
+test "whatever a gateway answers, it's asked as soon as its Retry-After allows, and no sooner" (
+  answers: [Answer; 3],
+  attempts: FewAttempts,
+  pace: PaceSeconds,
+) {
+  dates: List<Text> = ["2027-01-02", "2027-01-03", "2027-01-04"]
+  with_tool(() => {
+    add_setting("\"attempts\": {attempts}")
+    set_pace("south", pace)
+    for at, answer in answers {
+      var reply = FakeResponse { status: answer.status.code, body: "meter,start,wh\n" }
+      if answer.rest is some(rest) { reply.headers.push(("retry-after", "{rest}")) }
+      Peers.script("south", dates[at], reply)
+    }
+
+    since = checkpoint()
+    var began = scenarios.now(), free_at = 0
+    _ = run_command(three_days)
+    expect uploaded_dates() == dates
+
+    (north, posts) = (poll_times(since, "north"), since.outgoing_calls("POST"))
+    south = Peers.uploads.values().map(upload => upload.decoded().gateways[1])
+    all_attempts_ms = (30 + 60 + 2 * pace) * attempts * 1000
+    for day, answer in answers {
+      polls = poll_times(since, "south").filter(at => began < at <= posts[day].at)
+      expect north[day] - began < 1100
+      if polls.first() is some(first) {
+        expect free_at - began < all_attempts_ms + 100
+        expect first < max(free_at, began + pace * 1000) + 100
+        expect (south[day].status is :fetched) == (answer.status is :ok)
+        if answer.status is :busy | :failing | :away and (answer.rest else 0) <= 60 {
+          expect polls.size == attempts
+        }
+      } else {
+        expect free_at - began > all_attempts_ms - 100 and south[day].status is :unreachable
+        expect south[day].problem == (south[day - 1].problem else "its Retry-After hasn't passed")
+      }
+
+      for at in polls {
+        expect at >= free_at
+        free_at = at + (answer.rest else 0) * 1000
+      }
+
+      began = posts[day].at
+    }
+  })
+}
+
 // ## The command line and the config
 
 test "the day is yesterday in the config's time zone, unless a date is given" {
