@@ -27,6 +27,7 @@ None.
     uploaded every day that was asked for.
 16. No reading comes from a file that was seen to have two different headers.
 17. A gateway whose rows were all rejected is never called fetched.
+18. Within a run, no gateway is asked again before its Retry-After has passed.
 
 ## Other rules
 - Every reading in a file counts as real, so a gateway that makes its own estimates has to leave
@@ -70,8 +71,11 @@ None.
   it's above 2 seconds, the waits double from there, and if it's above a minute, every wait is that.
 - If a gateway's last attempts couldn't connect, and not for lack of time, its problem is that of the
   last one that did.
-- A Retry-After is obeyed, unless it goes past the time that all of a gateway's attempts may take.
-  That gateway is then unreachable.
+- A Retry-After is waited out, unless it goes past the time that all of a gateway's attempts may take.
+  That gateway is then unreachable. One that's a date goes by this machine's clock.
+- A Retry-After counts with any status, even 200. If that day had no problem, a later day on which
+  the gateway isn't asked has the problem "its Retry-After hasn't passed". One can't be seen on a file or
+  a redirect whose transfer fails, unless it's a file that only lacks its last line ending.
 - A file of over 256 MiB marks its gateway unreachable. Up to 64 gateways are polled at once. One
   that's waiting to make its first request isn't among them.
 - A run uploads even with every gateway down, since the report must name them.
@@ -80,7 +84,8 @@ None.
 - With `--through`, every day is checked as the run starts. If one would be refused alone, none is
   sent, and the message ends with the first such day.
 - Each day after the first waits out every gateway's time between requests, counted from the end of
-  the day before. A Retry-After holds only within its day, as it holds only within its run.
+  the day before, side by side with what's left of any Retry-After. It doesn't wait at all for a
+  gateway that has too much left to be asked.
 - A server that accepts the upload but is seen to stop reading it hasn't confirmed it, so the exit
   code is 4. That can't be seen of a report that's small enough to wait in the network's buffers.
   A redirect also leaves the upload unconfirmed, and so does a 408 that no retry gets past.

@@ -50,6 +50,9 @@ An interval's **expected** energy is that percentage of the head's energy, ignor
 rounded up to a whole watt-hour, plus every load that's on. Its **unexplained** energy is the balance
 minus that, and may be negative.
 
+All of a gateway's attempts for a day, with the waits between them, may take `attempts` times the sum
+of `timeout_seconds`, a minute and twice its time between requests. By default that's 368 seconds.
+
 A run can't know when the last one polled, so its first request to each gateway waits until that
 gateway's time between requests has passed since the run began. These waits run side by side, and
 take nothing from a gateway's attempts or their time. Runs that overlap aren't paced against each
@@ -82,6 +85,12 @@ first three are named, in the config's order with the head first.
 `--through` balances each day from `--date` through that one, oldest first. That's 1 to 31 days. Each
 is done as if it had been run alone, with its own waits, attempts, report, CSV and upload, and its
 summary is printed once it's uploaded.
+
+Only a gateway's Retry-After holds into later days, even if it came on a day's last attempt. As each
+day begins, what's left of it is waited out, if that's within the time that all of the gateway's
+attempts may take. That wait takes nothing from those attempts, and delays no other gateway. If more
+is left, the gateway isn't asked. It's unreachable for that day, with the previous day's problem, and
+the day is still uploaded. A new run starts afresh.
 
 When every day has been uploaded, the exit code is 1 if a gateway was unreachable or unreadable for
 any of them, and otherwise 0. If a day's upload fails or isn't confirmed, the run stops with 3 or 4.

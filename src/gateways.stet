@@ -12,36 +12,102 @@ const max_file_bytes = 256 << 20
 
 pub type Download = file(contents: List<u8>) | unreachable(reason: Text)
 
+// When a gateway's Retry-After ends, and its problem on a day when it can't be asked until then.
+pub data Hold { until: MonotonicTime, problem: Text = "its Retry-After hasn't passed" }
+
+pub data Poll { download: Download, hold: Hold? }
+
 shared port Polls = semaphore.Semaphore
 
-// Returns a download for each gateway, in the same order.
+// Returns a download for each gateway, in the same order. `holds` is in that order too, and carries
+// each gateway's Retry-After from one day of a run to the next.
 pub fn fetch_all(
   gateways: [Gateway],
   window: Window,
   patience: Patience,
-  run_began: MonotonicTime,
+  day_began: MonotonicTime,
+  edit holds: List<Hold?>,
 ) -> List<Download> {
-  claim result.size == gateways.size
+  proved require holds.size == gateways.size
+  claim result.size == gateways.size and holds.size == gateways.size
   claim every gateway in gateways { fetch(gateway: gateway) returned _ }
+  claim before fetch(_, _, _, since, _) { since == day_began }
   claim every at, gateway in gateways {
-    any fetch(asked, period, _) returned download {
-      asked == gateway and period == window and download == result[at]
+    any fetch(asked, period, _, _, hold) returned poll {
+      asked == gateway
+        and period == window
+        and hold == (old holds)[at]
+        and poll.download == result[at]
+        and poll.hold == holds[at]
     }
   }
 
-  // The last run may have polled a gateway just before this one began.
-  claim before fetch(gateway, _, _) {
-    any Clock.monotonic() returned now { now >= run_began + gateway.time_between_requests }
+  polls = with Polls = semaphore.Semaphore.new(max_gateways_at_once) {
+    tasks.map_index(
+      gateways.size,
+      at => fetch(gateways[at], window, patience, day_began, holds[at]),
+    )
   }
 
-  with Polls = semaphore.Semaphore.new(max_gateways_at_once) {
-    tasks.map(gateways, gateway => {
-      // This comes before the permit, so that a slow gateway's wait doesn't hold up the others.
-      wait_until(run_began + gateway.time_between_requests)
-      semaphore.with_permit(Polls, () => fetch(gateway, window, patience)) catch _ {
-        panic("nothing cancels a fetch")
-      }
-    })
+  prove every at, gateway in gateways {
+    any fetch(asked, period, _, _, hold) returned poll {
+      asked == gateway and period == window and hold == holds[at] and poll == polls[at]
+    }
+  }
+
+  holds = polls.map(poll => poll.hold)
+  var downloads = List<Download>()
+  spec all = polls
+  for done, poll in take polls {
+    invariant downloads.size == done and every at in 0..done { downloads[at] == all[at].download }
+
+    downloads.push(poll.download)
+  }
+
+  downloads
+}
+
+pub fn fetch(
+  gateway: Gateway,
+  window: Window,
+  patience: Patience,
+  day_began: MonotonicTime,
+  hold: Hold?,
+) -> Poll {
+  // The last run, or the day before, may have polled the gateway just before this day began.
+  claim before ask(_, _, _) {
+    any Clock.monotonic() returned now { now >= day_began + gateway.time_between_requests }
+  }
+
+  // It isn't asked before an earlier day's Retry-After has passed.
+  claim before ask(_, _, _) {
+    if hold is some(held) {
+      any Clock.monotonic() returned now { now >= held.until }
+    }
+  }
+
+  // Only a Retry-After with too long to go keeps it from being asked, and that one is kept.
+  claim ask.calls.size <= 1
+  claim if hold is some(held) and held.until - day_began > time_for_attempts(gateway, patience) {
+    ask never called and result.download == :unreachable(held.problem) and result.hold == hold
+  } else {
+    any ask(asked, period, _) returned poll {
+      identical(asked, gateway) and period == window and poll == result
+    }
+  }
+
+  // The waits come before the permit, so that they don't hold up the other gateways.
+  if hold is some(held) {
+    if held.until - day_began > time_for_attempts(gateway, patience) {
+      return Poll { download: :unreachable(held.problem), hold }
+    }
+
+    wait_until(held.until)
+  }
+
+  wait_until(day_began + gateway.time_between_requests)
+  semaphore.with_permit(Polls, () => ask(gateway, window, patience)) catch _ {
+    panic("nothing cancels a fetch")
   }
 }
 
@@ -55,17 +121,19 @@ fn wait_until(time: MonotonicTime) {
   }
 }
 
-pub fn fetch(gateway: Gateway, window: Window, patience: Patience) -> Download {
+fn ask(gateway: Gateway, window: Window, patience: Patience) -> Poll {
   // No gateway is marked unreachable without a call, or if the call brought its file.
   claim any web.Client.send(_, _, _) returned sent {
-    (result is :file(_)) == (sent is :response(response) and response.status == 200)
+    (result.download is :file(_)) == (sent is :response(response) and response.status == 200)
   }
 
   // A file is what that gateway's own address sent, and one call makes all of its attempts.
   claim web.Client.send.calls.size == 1
   claim before web.Client.send(client, _, _) { client.site == gateway.site }
   claim every web.Client.send(_, _, _) returned sent {
-    if sent is :response(response) and result is :file(contents) { contents == response.body }
+    if sent is :response(response) and result.download is :file(contents) {
+      contents == response.body
+    }
   }
 
   from = window.day.start_of(window.first())
@@ -78,7 +146,7 @@ pub fn fetch(gateway: Gateway, window: Window, patience: Patience) -> Download {
     client_for(gateway, patience).send("/intervals.csv?from={from}&to={to}", call)
   }
 
-  match take outcome {
+  download: Download = match take outcome {
     :response(response) if response.status == 200 => :file(response.body)
     failed if check.last_timed_out or is_timeout(failed) =>
       :unreachable("no whole answer within timeout_seconds")
@@ -89,12 +157,16 @@ pub fn fetch(gateway: Gateway, window: Window, patience: Patience) -> Download {
     )
     failed => :unreachable(failed.describe())
   }
+
+  Poll { download, hold: check.retry_at.map(until => Hold { until }) }
 }
 
 // Sees each attempt's answer before the client decides whether to try again.
 type AttemptCheck {
   // The client doesn't tell of a last attempt that never connected, if an earlier one did.
   last_timed_out: Bool = false,
+  // When the latest Retry-After ends.
+  retry_at: MonotonicTime? = none,
 }
 
 AttemptCheck is web.Http {
@@ -104,7 +176,28 @@ AttemptCheck is web.Http {
       file.body.size > 0 and file.body[file.body.size - 1] == '\n'
     }
 
-    answer = web.Http.send(url, via, request)
+    // No attempt comes before the Retry-After of the one before it has passed.
+    claim before web.Http.send(_, _, _) {
+      if old @retry_at is some(until) {
+        any Clock.monotonic() returned now { now >= until }
+      }
+    }
+
+    // The client waits a day at most, and never sees the Retry-After of a file that's cut off.
+    if @retry_at is some(until) {
+      if until - Clock.monotonic() >= tasks.deadline_left() {
+        return :ok(:not_sent(:no_turn(:timed_out)))
+      }
+
+      tasks.uncanceled(forever, () => wait_until(until))
+    }
+
+    // Without `is_retried`, an error whose body breaks off would come with no headers.
+    answer = web.Http.send(url, web.Route { ..via, is_retried: true }, request)
+    if answer is :ok(:response(reply)) and reply.retry_after(Clock.now(), forever) is some(rest) {
+      @retry_at = Clock.monotonic() + rest
+    }
+
     @last_timed_out = match answer {
       :ok(outcome) => is_timeout(outcome)
       :timed_out => true
@@ -114,6 +207,9 @@ AttemptCheck is web.Http {
     match take answer {
       // The client takes this for a broken connection.
       :ok(:response(response)) if is_cut_off(response) => :ok(:truncated(200, :ended_early))
+      // A client with one attempt doesn't expect an error that lacks its body.
+      :ok(:response(response)) if response.lacks_body() and not via.is_retried =>
+        :ok(response.status_alone())
       other => other
     }
   }
@@ -148,19 +244,24 @@ fn is_timeout(outcome: web.SendResult) -> Bool {
     | :truncated(_, :timed_out | :stalled | :out_of_time)
 }
 
+// This leaves time for every attempt and its turn. Without a limit, one gateway's Retry-After could
+// hold up the report for a day.
+fn time_for_attempts(gateway: Gateway, patience: Patience) -> Duration {
+  longest_wait = config.longest_backoff + gateway.time_between_requests * 2
+  (patience.timeout + longest_wait) * patience.attempts
+}
+
 fn client_for(gateway: Gateway, patience: Patience) -> web.Client {
   pace = gateway.time_between_requests
 
   // The waits between attempts keep the pace, since each starts only when an attempt has ended. The
-  // client has no `max_rate`, under which one day's Retry-After would also hold back the next day.
+  // client has no `max_rate`, under which an earlier day's Retry-After would use up `time_limit`.
   retry = web.Retry {
     ..patience.retry(),
     first_delay: max(config.first_backoff, pace),
     max_delay: max(config.longest_backoff, pace),
     jitter: false,
-    // This leaves time for every attempt and its turn. Without a limit, one gateway's Retry-After
-    // could hold up the report for a day.
-    time_limit: (patience.timeout + config.longest_backoff + pace * 2) * patience.attempts,
+    time_limit: time_for_attempts(gateway, patience),
   }
 
   web.Client { site: gateway.site, timeout: patience.timeout, retry }

@@ -22,13 +22,14 @@ fn play(gateways: [Gateway], answer: fn(Int, Int) -> List<Step>) -> Outcome {
 data Setup {
   patience: Patience = Patience { attempts: 3, timeout: 10s },
   dials: List<fake_net.ConnectOutcome> = [],
+  days: Int = 1,
 }
 
 fn play_with(setup: Setup, gateways: [Gateway], answer: fn(Int, Int) -> List<Step>) -> Outcome {
   window = Window { day: sample_day(), margin: 2 }
   var heard = List<Heard>()
   run = with_peers(
-    24h,
+    24h * 7,
     [Server { port: 80, dials: setup.dials }, Server { port: 81 }],
     [],
     (event, received) => {
@@ -36,7 +37,14 @@ fn play_with(setup: Setup, gateways: [Gateway], answer: fn(Int, Int) -> List<Ste
       heard.push(Heard { port: event.port, at_ms: event.at_ms, request })
       answer(event.port, heard.count(each => each.port == event.port))
     },
-    () => fetch_all(gateways, window, setup.patience, Clock.monotonic()),
+    () => {
+      var holds = List<Hold?>.filled(gateways.size, none), downloads = List<Download>()
+      for _ in 0..setup.days {
+        downloads.append(fetch_all(gateways, window, setup.patience, Clock.monotonic(), edit holds))
+      }
+
+      downloads
+    },
   )
   Outcome { downloads: run.result else panic("the fetches didn't end"), heard }
 }
@@ -231,6 +239,91 @@ test "a file with no length that stops in the middle of a line is asked for agai
 
   expect outcome.heard.size == 2
   expect outcome.downloads == [file(whole)]
+}
+
+// ## A Retry-After that's easy to miss
+
+const not_asked: Download = :unreachable("its Retry-After hasn't passed")
+
+// What follows a status and a Retry-After.
+table Rest  | text: Str                                | is_closed: Bool {
+  whole     | "content-length: 0\r\n\r\n"              | true
+  broken    | "content-length: 9\r\n\r\nro"            | true
+  stalled   | "content-length: 9\r\n\r\nro"            | false
+  too_large | "content-length: 999999999999\r\n\r\nro" | true
+}
+
+test "an error's Retry-After holds whatever becomes of its body" {
+  (status, rest, attempts) = (each(404, 429, 503), each(Rest.all), each<config.Attempts>(1, 2))
+  text = "HTTP/1.1 {status} No\r\nretry-after: 3600\r\n{rest.text}"
+  setup = Setup { patience: Patience { attempts, timeout: 10s }, days: 2 }
+  outcome = play_with(setup, [gateway_at("http://north:80")], (_, _) => {
+    if rest.is_closed { raw_reply(text) } else { [send(0, text)] }
+  })
+
+  problem = match rest {
+    :whole => "it answered with status {status}"
+    :broken =>
+      "responded with {status}, but the connection was closed or broken before the body's end"
+    :stalled => "no whole answer within timeout_seconds"
+    :too_large => "responded with {status}, but its body is over the call's max_body"
+  }
+
+  expect outcome.heard.size == 1
+  expect outcome.downloads == [:unreachable(problem), not_asked]
+}
+
+test "the Retry-After of a file that's cut off is obeyed" {
+  cut_off: Download = :unreachable("its file was cut off")
+  (seconds, requests, next_day) = each((30, 6, cut_off), (3600, 1, not_asked))
+  outcome = play_with(Setup { days: 2 }, [gateway_at("http://north:80")], (_, _) => {
+    raw_reply("HTTP/1.1 200 OK\r\nretry-after: {seconds}\r\n\r\nro")
+  })
+
+  expect outcome.downloads == [cut_off, next_day]
+  expect outcome.heard.size == requests and outcome.pauses_ms().all(ms => 30_000 <= ms < 30_050)
+}
+
+// A day's two attempts may take just over 4 days.
+test "a Retry-After of more than a day is waited out in full" {
+  setup = Setup { patience: Patience { attempts: 2, timeout: 10s }, days: 2 }
+  outcome = play_with(setup, [gateway_at("http://north:80", 24h)], (_, _) => busy_for(100_000))
+  expect outcome.heard.size == 4
+  expect outcome.pauses_ms().all(ms => 100_000_000 <= ms < 100_000_050)
+}
+
+test "a Retry-After that's a date, or beyond any clock, holds too" {
+  value = each("Fri, 01 Jan 2100 00:00:00 GMT", "99999999999999999999999")
+  outcome = play_with(Setup { days: 3 }, [gateway_at("http://north:80")], (_, _) => {
+    raw_reply("HTTP/1.1 429 Busy\r\nretry-after: {value}\r\ncontent-length: 0\r\n\r\n")
+  })
+
+  expect outcome.heard.size == 1 and outcome.downloads.size == 3
+}
+
+// One attempt may take 72 seconds. The slow gateway keeps each day going for 10.
+test "a gateway is asked again on the first day that little enough of its Retry-After is left" {
+  (seconds, days_skipped) = each((80, 0), (82, 1), (102, 3))
+  setup = Setup { patience: Patience { attempts: 1, timeout: 10s }, days: days_skipped + 2 }
+  gateways = [gateway_at("http://north:80"), gateway_at("http://slow:81", 10s)]
+  outcome = play_with(setup, gateways, (port, count) => {
+    if port == 80 and count == 1 { busy_for(seconds) } else { response_steps(0, 200, "rows") }
+  })
+
+  [first, second] = outcome.heard.filter(each => each.port == 80) else panic("it's asked twice")
+  expect seconds * 1000 <= second.at_ms - first.at_ms < seconds * 1000 + 50
+  expect outcome.downloads.count(each => each is :unreachable(_)) == 1 + days_skipped
+}
+
+test "gateways that are waiting out a Retry-After hold up no other" {
+  busy = List.filled_by(70, at => gateway_at("http://busy:80/{at}"))
+  setup = Setup { patience: Patience { attempts: 1, timeout: 10s }, days: 2 }
+  outcome = play_with(setup, busy + [gateway_at("http://quick:81")], (port, _) => {
+    if port == 80 { busy_for(60) } else { response_steps(0, 200, "rows") }
+  })
+
+  expect outcome.heard.size == 2 * 71
+  expect outcome.heard.all(each => each.port == 80 or each.at_ms < 2100)
 }
 
 // ## Where a file ends

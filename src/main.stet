@@ -8,7 +8,7 @@ import zone
 import ./collection { Collection }
 import ./config { Config, Mistake }
 import ./day { Day, Window }
-import ./gateways
+import ./gateways { Hold }
 import ./report { Report }
 import ./reporting_server
 import ./summary
@@ -45,14 +45,18 @@ table Exit                   | code: u8 {
 fn Exit.with_message(self, message: LogLine) -> u8 { io.report(@code, "feeder-balance: {message}") }
 
 // Nothing reaches the network but the fetches and the upload, and only `reconcile` does either.
-claim never uses network except [gateways.fetch, reporting_server.upload]
+claim never uses network except [gateways.ask, reporting_server.upload]
 claim never uses gateways.fetch_all except [reconcile]
 claim never uses reporting_server.upload except [reconcile]
 
-// No fetch skips the wait for its gateway's first turn.
+// No fetch skips the wait for its gateway's first turn, or for its Retry-After.
 claim never uses gateways.fetch except [gateways.fetch_all]
+claim never uses gateways.ask except [gateways.fetch]
 
-fn reconcile(setup: Config, day: Day, began: MonotonicTime) -> Report {
+fn reconcile(setup: Config, day: Day, began: MonotonicTime, edit holds: List<Hold?>) -> Report {
+  proved require holds.size == setup.gateways.size
+  claim holds.size == setup.gateways.size
+
   // The report is uploaded only after every gateway's file has been fetched or marked unreachable.
   claim before reporting_server.upload(_, _, _) {
     every gateway in setup.gateways { gateways.fetch(gateway: gateway) returned _ }
@@ -76,13 +80,13 @@ fn reconcile(setup: Config, day: Day, began: MonotonicTime) -> Report {
           report.are_real(documents.report.feeders[n].losses, feeder, collected, day)
         })
         and every at, gateway in setup.gateways {
-          any gateways.fetch(asked, window, _) returned download {
+          any gateways.fetch(asked, window, _, _, _) returned poll {
             asked == gateway
               and window.day == day
               and window.margin >= setup.rules.max_gap
-              and collected.has_file(gateway, download, window)
+              and collected.has_file(gateway, poll.download, window)
               and (documents.report.gateways[at].status is :unreachable)
-                == (download is :unreachable(_))
+                == (poll.download is :unreachable(_))
           }
         }
     }
@@ -91,7 +95,7 @@ fn reconcile(setup: Config, day: Day, began: MonotonicTime) -> Report {
   // It depends on nothing but the config, the day and the files, so not on a run's other days.
   claim before reporting_server.upload(_, _, documents) {
     window = Window { day, margin: u8(setup.rules.max_gap) }
-    any gateways.fetch_all(_, _, _, _) returned files {
+    any gateways.fetch_all(_, _, _, _, _) returned files {
       files.size == setup.gateways.size
         and documents == report.write(
           setup.feeders,
@@ -103,7 +107,7 @@ fn reconcile(setup: Config, day: Day, began: MonotonicTime) -> Report {
   }
 
   // Each gateway's first wait counts from when this day's work began.
-  claim before gateways.fetch_all(_, _, _, since) { since == began }
+  claim before gateways.fetch_all(_, _, _, since, _) { since == began }
 
   // It's uploaded once, to the config's server, and the summary is of that report.
   claim reporting_server.upload.calls.size <= 1
@@ -119,11 +123,20 @@ fn reconcile(setup: Config, day: Day, began: MonotonicTime) -> Report {
   }
 
   window = Window { day, margin: u8(setup.rules.max_gap) }
-  downloads = gateways.fetch_all(setup.gateways, window, setup.patience, began)
+  downloads = gateways.fetch_all(setup.gateways, window, setup.patience, began, edit holds)
   collected = Collection.of(setup.gateways, downloads, window)
+  keep_problems(edit holds, collected)
   documents = report.write(setup.feeders, collected, day, setup.rules)
   reporting_server.upload(setup.reporting_server, setup.patience, documents)
   documents.report
+}
+
+// A gateway that can't be asked on the next day will have this day's problem.
+fn keep_problems(edit holds: List<Hold?>, collected: Collection) {
+  for at, gateway in collected.gateways {
+    edit hold = holds[at] else continue
+    if gateway.problem is some(problem) { hold.problem = problem }
+  }
 }
 
 fn print_summary(uploaded: Report) {
@@ -181,8 +194,9 @@ fn begun_day(date: time.Date, local: zone.Zone, now: Moment) -> Day fails Mistak
 
 fn main() -> u8 {
   // A run doesn't start a day over, which would upload a second report.
-  claim before reconcile(_, day, _) {
-    reconcile never failed and every reconcile(_, earlier, _) returned _ { earlier.date < day.date }
+  claim before reconcile(_, day, _, _) {
+    reconcile never failed
+      and every reconcile(_, earlier, _, _) returned _ { earlier.date < day.date }
   }
 
   // The days are uploaded oldest first, and each only once all of those before it have been.
@@ -202,21 +216,21 @@ fn main() -> u8 {
 
   // It's 0 only if every gateway's file was fetched on every day, and 1 only if one wasn't.
   claim if result <= 1 {
-    (result == 0) == every reconcile(_, _, _) returned uploaded {
+    (result == 0) == every reconcile(_, _, _, _) returned uploaded {
       every gateway in uploaded.gateways { gateway.status is :fetched }
     }
   }
 
   // A day is the same in any run: it follows from its date and the config's time zone.
-  claim before reconcile(setup, day, _) { is_day_in(day, setup.time_zone) }
+  claim before reconcile(setup, day, _, _) { is_day_in(day, setup.time_zone) }
 
   // A day's waits for the gateways count from a time after the days before it had ended.
-  claim before reconcile(_, _, began) {
-    after reconcile(_, _, _) returned _ { Clock.monotonic() returned began }
+  claim before reconcile(_, _, began, _) {
+    after reconcile(_, _, _, _) returned _ { Clock.monotonic() returned began }
   }
 
   // No report is made of nothing, since it could replace a good one or pass for one.
-  claim before reconcile(setup, day, _) {
+  claim before reconcile(setup, day, _, _) {
     not setup.feeders.is_empty()
       and any chosen_days(_, _, now) returned _ { day.start_of(0) <= now }
   }
@@ -234,12 +248,12 @@ fn main() -> u8 {
     return Exit.bad_setup.with_message("{e}")
   }
 
-  var has_every_file = true
+  var has_every_file = true, holds = List<Hold?>.filled(setup.gateways.size, none)
   for done, day in days {
     invariant reporting_server.upload never failed and reporting_server.upload.calls.size == done
 
     // Each day has its own connections, since one that was kept may close just as it's used again.
-    uploaded = with Http = client.new_pool() { reconcile(setup, day, began) } catch e {
+    uploaded = with Http = client.new_pool() { reconcile(setup, day, began, edit holds) } catch e {
       stopped: LogLine = if options.through is none { "" } else { " (stopped at {day.date})" }
       if e.had_no_effect() {
         return Exit.not_uploaded.with_message("can't upload the report: {e}{stopped}")

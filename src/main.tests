@@ -723,8 +723,8 @@ test "a gateway that was unreachable for one day has all of its attempts again f
   failure = each(
     FakeResponse { status: 0 },
     FakeResponse { status: 500 },
-    FakeResponse { status: 429, headers: [("retry-after", "36000")] },
-    FakeResponse { status: 503, headers: [("retry-after", "36000")] },
+    FakeResponse { status: 429, headers: [("retry-after", "360")] },
+    FakeResponse { status: 503, headers: [("retry-after", "360")] },
   )
   with_tool(() => {
     Peers.script("south", "2027-01-02", failure)
@@ -776,9 +776,15 @@ test "whatever a gateway does each day, the days are just as if run alone, and i
     (uploads, polls) = (Peers.uploads.values(), poll_times(since, "south"))
     for at in 1..polls.size { expect polls[at] - polls[at - 1] >= pace * 1000 }
 
+    // A gateway that's away for hours isn't asked again, and the later days say what it said then.
+    skipped = dates[(moods.find(:away) else dates.size - 1) + 1..]
+    for date in skipped {
+      if Mood.away.reply(date) is some(reply) { Peers.script("south", date, reply) }
+    }
+
     alone = dates.map(date => run_command("config.json --date {date}"))
     expect uploaded_dates() == dates + dates and Peers.uploads.values() == uploads + uploads
-    expect poll_times(since, "south").size == 2 * polls.size
+    expect poll_times(since, "south").size == 2 * polls.size + skipped.size
     expect together.stdout == alone.map(run => run.stdout).join("")
     expect together.exit_code == alone.map(run => run.exit_code).max()
   })
@@ -887,6 +893,18 @@ test "a Retry-After on a day's last attempt is waited out on the next day" {
     times = poll_times(since, "north")
     expect times.size == 5
     for at in 1..times.size { expect 5000 <= times[at] - times[at - 1] < 5100 }
+  })
+}
+
+test "a gateway that isn't asked has the previous day's problem, even if that was in its file" {
+  page = FakeResponse { headers: [("retry-after", "3600")], body: "<html>" }
+  with_tool(() => {
+    Peers.script("south", "2027-01-02", page)
+    expect run_command(three_days).exit_code == 1
+
+    south = Peers.uploads.values().map(upload => upload.decoded().gateways[1])
+    expect south.map(day => day.status) == [:unreadable, :unreachable, :unreachable]
+    expect south.all(day => day.problem == "its file lacks the columns meter, start and wh")
   })
 }
 

@@ -1,7 +1,8 @@
 #!/usr/bin/env python3
 # Runs the built program, $PROGRAM, over real sockets for the most days that a run may have, and
 # then for each of those days alone. The clocks go back on one of them. One server plays the
-# reporting server and two gateways, of which one asks for a wait of hours on every fifth day.
+# reporting server and two gateways, of which one asks for a wait of a second on every fifth day,
+# and of hours on the last two.
 import datetime
 import email
 import http.server
@@ -9,11 +10,14 @@ import json
 import os
 import subprocess
 import threading
+import time
 import urllib.parse
 
 FEEDERS, METERS = 10, 20
 DATES = [f"2026-10-{day:02}" for day in range(1, 32)]
 INTERVAL = datetime.timedelta(minutes=15)
+RETRY_AFTER = {5: 1, 10: 1, 15: 1, 20: 1, 25: 1, 30: 36000, 31: 36000}
+polls_of_busy = {}
 uploads = []
 
 
@@ -21,10 +25,10 @@ def meter_file(start, end):
     """The readings differ from day to day, and each feeder's first meter has short gaps."""
     rows = ["meter,start,wh\n"]
     while start < end:
-        at, time = int(start.timestamp()) // 900, start.isoformat()
+        at, clock = int(start.timestamp()) // 900, start.isoformat()
         for f in range(FEEDERS):
-            rows.append(f"H{f},{time},{METERS * (at % 101) + at % (f + 2)}\n")
-            rows.extend(f"M{f}-{m},{time},{at % 101}\n" for m in range(at % 7 < 2, METERS))
+            rows.append(f"H{f},{clock},{METERS * (at % 101) + at % (f + 2)}\n")
+            rows.extend(f"M{f}-{m},{clock},{at % 101}\n" for m in range(at % 7 < 2, METERS))
         start += INTERVAL
     return "".join(rows).encode()
 
@@ -44,8 +48,11 @@ class Servers(http.server.BaseHTTPRequestHandler):
             datetime.datetime.fromisoformat(query[key].replace("Z", "+00:00"))
             for key in ["from", "to"]
         )
-        if url.path.startswith("/busy/") and (start + 48 * INTERVAL).day % 5 == 0:
-            self.reply(429)
+        day, is_busy = (start + 48 * INTERVAL).day, url.path.startswith("/busy/")
+        if is_busy:
+            polls_of_busy[day] = time.monotonic()
+        if is_busy and day in RETRY_AFTER:
+            self.reply(429, retry_after=RETRY_AFTER[day])
         else:
             self.reply(200, meter_file(start, end))
 
@@ -56,10 +63,10 @@ class Servers(http.server.BaseHTTPRequestHandler):
         uploads.append([part.get_payload(decode=True).decode() for part in parts])
         self.reply(201)
 
-    def reply(self, status, body=b""):
+    def reply(self, status, body=b"", retry_after=None):
         self.send_response(status)
-        if status == 429:
-            self.send_header("Retry-After", "36000")
+        if retry_after:
+            self.send_header("Retry-After", str(retry_after))
         self.send_header("Content-Length", str(len(body)))
         self.end_headers()
         self.wfile.write(body)
@@ -99,8 +106,11 @@ with open("config.json", "w") as config:
 together = run("--date", DATES[0], "--through", DATES[-1])
 assert together.returncode == 1, together
 assert [date for date, _, _ in uploads] == DATES
+assert list(polls_of_busy) == list(range(1, 31)), polls_of_busy
+for day in range(1, 30):
+    assert polls_of_busy[day + 1] - polls_of_busy[day] >= RETRY_AFTER.get(day, 0), day
 
 alone = [run("--date", date) for date in DATES]
-assert [each.returncode for each in alone] == [int(day % 5 == 0) for day in range(1, 32)]
+assert [each.returncode for each in alone] == [int(day in RETRY_AFTER) for day in range(1, 32)]
 assert together.stdout == "".join(each.stdout for each in alone)
 assert uploads[:len(DATES)] == uploads[len(DATES):]
