@@ -2,7 +2,8 @@
 import client
 import fake_net
 import test_peers { Server, Step, response_steps, send, with_peers }
-import ./helpers { sample_day }
+import tls { Tls }
+import ./helpers { Seconds, SlowTls, sample_day }
 
 with fake_net, Http = client.new_pool(quiet: true)
 
@@ -455,4 +456,38 @@ test "an earlier timeout isn't named if the last attempt failed in some other wa
 
   expect outcome.downloads is [:unreachable(_)]
   expect (outcome.downloads == [out_of_time]) == (fault is :silence)
+}
+
+// ## Slow handshakes
+
+const slow_handshake: Download = :unreachable("its TLS handshake took too long")
+
+type DialSeconds = Int where 0 <= it <= 9
+
+test "an attempt has all of its timeout, and a handshake 25 seconds of it" (
+  dial: DialSeconds,
+  handshake: Seconds,
+  answer: Seconds,
+  timeout: Seconds,
+) {
+  setup = Setup {
+    patience: Patience { attempts: 2, timeout: 1s * timeout + 500ms },
+    dials: [:delay(dial * 1000)],
+  }
+
+  expected = if handshake >= 25 and dial + 25 <= timeout {
+    slow_handshake
+  } else if handshake >= 25 or dial + handshake + answer > timeout {
+    out_of_time
+  } else {
+    file("rows")
+  }
+
+  with Tls = SlowTls { delay: 1s * handshake + 200ms }, Http = client.new_pool(quiet: true) {
+    outcome = play_with(setup, [gateway_at("https://north:80")], (_, _) => {
+      response_steps(answer * 1000, 200, "rows")
+    })
+
+    expect outcome.downloads == [expected]
+  }
 }
