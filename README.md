@@ -50,6 +50,10 @@ An interval's **expected** energy is that percentage of the head's energy, ignor
 rounded up to a whole watt-hour, plus every load that's on. Its **unexplained** energy is the balance
 minus that, and may be negative.
 
+Over https, a TLS handshake gets 25 seconds, or `timeout_seconds` if that's less, at gateways and the
+reporting server alike. If a gateway's last attempt meets that limit before `timeout_seconds` is up,
+its problem is "its TLS handshake took too long".
+
 All of a gateway's attempts for a day, with the waits between them, may take `attempts` times the sum
 of `timeout_seconds`, a minute and twice its time between requests. By default that's 368 seconds.
 

@@ -72,6 +72,10 @@ pub fn Patience.retry(self) -> web.Retry {
   }
 }
 
+// Unless connecting has a limit of its own, a TLS handshake gets only 10 seconds. With one, it gets
+// up to 25.
+pub fn Patience.network(self) -> web.Network { web.Network { connect_timeout: @timeout } }
+
 // `meter_ids` has the ids of its meters that are on a feeder.
 pub data Gateway { name: Name, site: web.Site, time_between_requests: Wait, meter_ids: Set<Text> }
 

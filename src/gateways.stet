@@ -10,6 +10,9 @@ const max_gateways_at_once = 64
 // This has room for some 60,000 meters, and keeps a faulty gateway from filling the memory.
 const max_file_bytes = 256 << 20
 
+// The client's timers may count in whole milliseconds.
+const timer_rounding = 5ms
+
 pub type Download = file(contents: List<u8>) | unreachable(reason: Text)
 
 // When a gateway's Retry-After ends, and its problem on a day when it can't be asked until then.
@@ -148,6 +151,7 @@ fn ask(gateway: Gateway, window: Window, patience: Patience) -> Poll {
 
   download: Download = match take outcome {
     :response(response) if response.status == 200 => :file(response.body)
+    _ if check.last_met_handshake_limit => :unreachable("its TLS handshake took too long")
     failed if check.last_timed_out or is_timeout(failed) =>
       :unreachable("no whole answer within timeout_seconds")
     :response(response) => :unreachable("it answered with status {response.status}")
@@ -165,6 +169,7 @@ fn ask(gateway: Gateway, window: Window, patience: Patience) -> Poll {
 type AttemptCheck {
   // The client doesn't tell of a last attempt that never connected, if an earlier one did.
   last_timed_out: Bool = false,
+  last_met_handshake_limit: Bool = false,
   // When the latest Retry-After ends.
   retry_at: MonotonicTime? = none,
 }
@@ -192,12 +197,17 @@ AttemptCheck is web.Http {
       tasks.uncanceled(forever, () => wait_until(until))
     }
 
+    time_up = Clock.monotonic() + min(request.timeout else forever, tasks.deadline_left())
+
     // Without `is_retried`, an error whose body breaks off would come with no headers.
     answer = web.Http.send(url, web.Route { ..via, is_retried: true }, request)
     if answer is :ok(:response(reply)) and reply.retry_after(Clock.now(), forever) is some(rest) {
       @retry_at = Clock.monotonic() + rest
     }
 
+    // The client doesn't say which limit it met, but only the handshake's can end an attempt early.
+    @last_met_handshake_limit =
+      answer is :ok(:not_sent(:timed_out)) and Clock.monotonic() + timer_rounding < time_up
     @last_timed_out = match answer {
       :ok(outcome) => is_timeout(outcome)
       :timed_out => true
@@ -264,5 +274,5 @@ fn client_for(gateway: Gateway, patience: Patience) -> web.Client {
     time_limit: time_for_attempts(gateway, patience),
   }
 
-  web.Client { site: gateway.site, timeout: patience.timeout, retry }
+  web.Client { site: gateway.site, timeout: patience.timeout, retry, network: patience.network() }
 }

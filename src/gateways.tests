@@ -491,3 +491,23 @@ test "an attempt has all of its timeout, and a handshake 25 seconds of it" (
     expect outcome.downloads == [expected]
   }
 }
+
+// A connection that isn't answered is dialed again every 10 seconds.
+test "only the last attempt's handshake is blamed, and never a connection that isn't answered" {
+  (dials, expected) = each<(List<fake_net.ConnectOutcome>, Download)>(
+    ([:silent, :silent, :silent, :delay(0)], slow_handshake),
+    ([:delay(0), :silent], out_of_time),
+  )
+  setup = Setup { patience: Patience { attempts: 2, timeout: 30s }, dials }
+  with Tls = SlowTls { delay: 1h }, Http = client.new_pool(quiet: true) {
+    outcome = play_with(setup, [gateway_at("https://north:80")], (_, _) => [])
+    expect outcome.downloads == [expected]
+  }
+}
+
+// The two attempts have 364 seconds in all, so this wait leaves the second one 40.
+test "a handshake isn't blamed for an attempt that a Retry-After left only part of its time" {
+  setup = Setup { patience: Patience { attempts: 2, timeout: 120s }, dials: [:delay(0), :silent] }
+  outcome = play_with(setup, [gateway_at("https://north:80")], (_, _) => busy_for(324))
+  expect outcome.downloads == [out_of_time]
+}

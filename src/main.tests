@@ -368,6 +368,21 @@ test "a gateway's time between requests is 1 second, unless the config says othe
   })
 }
 
+test "an https server that refuses the connection is named for that, whatever the timeout" {
+  (timeout, dates, message) = each(
+    ("120", "--date 2027-01-06", "can't upload the report"),
+    ("86400", "--date 2027-01-06", "connection refused"),
+    ("0.5", "--date 2027-01-06", "connection refused"),
+    ("25", "--date 2027-01-02 --through 2027-01-06", "(stopped at 2027-01-02)"),
+  )
+  with_tool(() => {
+    write_file("config.json", offline_config([("north", "north", "")]).replace("http:", "https:"))
+    add_setting("\"timeout_seconds\": {timeout}")
+    run = run_command("config.json {dates}")
+    expect run.exit_code == 3 and run.stdout == "" and run.stderr.contains(message)
+  })
+}
+
 test "the gateways' first waits run side by side" {
   names: [Str] = ["north", "south", "east", "west"]
   gateways = names.map(name => (name, name, `, "seconds_between_requests": 3`))

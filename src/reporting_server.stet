@@ -61,7 +61,14 @@ pub fn upload(site: web.Site, patience: Patience, documents: Documents) {
     body: :bytes(form.content_type, form.body),
   }
 
-  reply = web.Client { site, timeout: patience.timeout, retry: patience.retry() }.request("/", post)
+  server = web.Client {
+    site,
+    timeout: patience.timeout,
+    retry: patience.retry(),
+    network: patience.network(),
+  }
+
+  reply = server.request("/", post)
 
   // The client takes any 2xx as success, even from a server that stopped reading.
   if reply.upload_incomplete {
