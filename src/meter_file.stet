@@ -100,12 +100,12 @@ fn check_columns(columns: [Text]) {
 
 // Returns the line's cells if it's a header, which has the cells meter and start, and no time.
 fn header_in(line: Str) -> List<Text>? {
-  // This spares nearly every row from being split twice.
-  if not (line.contains("start") and line.contains("meter")) { return none }
+  // These quick checks come first, so that a row isn't parsed twice.
+  if not line.contains("start") { return none }
+  if line.split(',').any(cell => time.parse(cell.trim_chars(padding)) is not none) { return none }
 
   cells = cells_of(line).map(cell => bare(cell))
-  has_time = cells.any(cell => time.parse(cell) is not none)
-  if cells.has("meter") and cells.has("start") and not has_time { cells } else { none }
+  if cells.has("meter") and cells.has("start") { cells } else { none }
 }
 
 const padding = ascii_set("\" \t\r")
