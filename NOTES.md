@@ -31,7 +31,7 @@ None.
 
 ## Other rules
 - Every reading in a file counts as real, so a gateway that makes its own estimates has to leave
-  them out.
+  them out. A meter that reports hourly isn't noticed: each reading counts as one interval's.
 - A gap that crosses midnight is measured whole, but the report lists only the part inside the day.
   One with no reading on a side, as when the day isn't over, isn't filled.
 - A filled value is rounded to the nearest watt-hour, and a half upward.
@@ -49,9 +49,9 @@ None.
   rows outside the requested time are ignored. A blank `wh` is no reading.
 - A file is unreadable unless it has `meter`, `start` and `wh` once each, spelled just so. Those
   cells are read as UTF-8. A line of over 1 MiB is a bad row.
-- In finding and comparing later headers, spaces and quotes around a name don't count, and one that
-  isn't valid CSV is split at every comma. A file with two different headers counts no rejected rows.
-  If its first header lacks a column, that's its problem.
+- In finding and comparing later headers, spaces and quotes around a name don't count, and a header
+  that isn't valid CSV is split at every comma. A file with two different headers counts no rejected
+  rows. If its first header lacks a column, that's its problem.
 - A bad row is left out and counted, and the first is explained. The exit code stays 0 if the file
   still gives a listed meter a reading, even one that was asked for from the day before or after.
 - If a bad row's meter and time can be read, that meter has no reading in that interval, whatever
@@ -64,9 +64,9 @@ None.
 - A gateway's problem says "cut off" whenever its last attempt broke off in the file, even one that
   has a length or chunks.
 - Silence, a broken connection and the statuses 408, 429, 500, 502, 503 and 504 are retried, after
-  waits that double from about 2 seconds up to a minute. Any other status but 200 marks a gateway
-  unreachable at once, as does an untrusted certificate, or an error with `x-should-retry: false`.
-  Redirects aren't followed.
+  waits that double from about 2 seconds up to a minute. So is a 507 whose Retry-After asks for a
+  wait. Any other status but 200 marks a gateway unreachable at once, as does an untrusted
+  certificate, or an error with `x-should-retry: false`. Redirects aren't followed.
 - A gateway's time between requests counts from the end of one attempt to the start of the next. If
   it's above 2 seconds, the waits double from there, and if it's above a minute, every wait is that.
 - If a gateway's last attempts couldn't connect, and not for lack of time, its problem is that of the
@@ -74,10 +74,11 @@ None.
 - A Retry-After is waited out, unless it goes past the time that all of a gateway's attempts may take.
   That gateway is then unreachable. One that's a date goes by this machine's clock.
 - A Retry-After counts with any status, even 200. If that day had no problem, a later day on which
-  the gateway isn't asked has the problem "its Retry-After hasn't passed". One can't be seen on a file or
-  a redirect whose transfer fails, unless it's a file that only lacks its last line ending.
+  the gateway isn't asked has the problem "its Retry-After hasn't passed".
+- A Retry-After can't be seen on a file or a redirect whose transfer fails, unless it's a file that
+  only lacks its last line ending. One on an error is seen, even if the error's body breaks off.
 - A file of over 256 MiB marks its gateway unreachable. Up to 64 gateways are polled at once. One
-  that's waiting to make its first request isn't among them.
+  that's waiting to make its first request isn't among them, but one that's waiting to retry is.
 - A run uploads even with every gateway down, since the report must name them.
 - Each day of each run is uploaded under a new idempotency key, so the server should keep the latest
   report for a date.

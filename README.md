@@ -11,6 +11,9 @@ where every reading is real.
     out/feeder-balance config.json --date 2027-01-06
     out/feeder-balance config.json --date 2027-01-02 --through 2027-01-06
 
+Keep the `stet-tls-…` file from `out/` beside the program. Without it a run exits with 101, even over
+http.
+
 ```json
 {
   "report_url": "http://127.0.0.1:8080/balances",
@@ -36,7 +39,7 @@ where every reading is real.
 | `loss_threshold_wh` | 0 | Unexplained energy has to be above this to be a loss |
 | `time_zone` | UTC | Where the day begins and ends, and the loads' clock. Times in the output are always UTC |
 | `attempts` | 4 | How many times a gateway or the upload is tried, up to 255 |
-| `timeout_seconds` | 30 | The time for each attempt, including the whole transfer |
+| `timeout_seconds` | 30 | The most time for each attempt, including the whole transfer |
 | a gateway's `seconds_between_requests` | 1 | The least time between two requests to it |
 | a feeder's `line_loss_percent` | 0 | The share of the head's energy that its lines lose, from 0 to 100 in steps of 0.01 |
 | a feeder's `unmetered` | none | Its loads that have no meter, such as street lights |
@@ -56,6 +59,8 @@ its problem is "its TLS handshake took too long".
 
 All of a gateway's attempts for a day, with the waits between them, may take `attempts` times the sum
 of `timeout_seconds`, a minute and twice its time between requests. By default that's 368 seconds.
+So after a long Retry-After, a day's last attempt may get less than `timeout_seconds`. If it runs out
+of time, its problem still names that setting.
 
 A run can't know when the last one polled, so its first request to each gateway waits until that
 gateway's time between requests has passed since the run began. These waits run side by side, and
@@ -134,7 +139,8 @@ A file that comes with neither a length nor chunks has to end with a line ending
 is empty, it counts as a broken connection: none of its rows is used, and it's retried like any other
 failure. If the last attempt ends so, the gateway is unreachable, and its problem says "cut off".
 Over http, a cut exactly at a line's end can't be seen. Over https, such a file is also refused
-unless TLS is closed cleanly. Other files need no last line ending.
+unless TLS is closed cleanly. Other files need no last line ending, so a half-written last line in
+one of those is read as it stands, which could show a false loss.
 
 The upload is one multipart POST to `report_url`, with an `Idempotency-Key` header and three parts:
 - `date` is the day.
@@ -181,8 +187,10 @@ Proved of the report:
 - The ranking names each feeder with a loss once, and no other, largest `loss_wh` first and ties in
   the config's order. `unchecked` names just the feeders with no interval whose readings are all
   real, in the config's order.
-- The report names every gateway, and calls it unreachable exactly when no file came. Whether a file
-  that came is called `fetched` or `unreadable` is only tested.
+- The report names every gateway, and calls it unreachable exactly when no file came. It calls it
+  fetched exactly when its file wasn't refused, and either gives a listed meter a reading or has no
+  rejected row. A file that's refused gives no readings. Refusing a file for its headers, and
+  counting its rejected rows, are only tested.
 - A day's report and CSV depend only on the config, the date and the files, so the same files give
   the same ones whether or not the day is run alone.
 
@@ -193,6 +201,10 @@ Proved of a run:
   A run that exits with 2 has sent nothing.
 - A gateway's first request waits until its time between requests has passed since the run began,
   and on each later day, since the day before ended. The waits between its retries are only tested.
+- Once a Retry-After has been noted, neither the day's next attempt nor a day that it's carried to
+  asks the gateway before it has passed. A gateway goes unasked for a day exactly when more of it is
+  left than its attempts may take. Noting a Retry-After, carrying it from day to day, and working out
+  the time that the attempts may take are only tested.
 - A day's upload begins only once every gateway has sent its file or been marked unreachable.
 - The post goes to the config's server, and has that day's date, report and CSV. A run uploads a day
   at most once, not counting retries, under a key that's drawn at random for it. The upload counts as
@@ -214,7 +226,7 @@ Proved of a gateway's file:
 
 Where the proofs stop:
 - They begin at a file's rows. Splitting a file into rows and cells, passing each row on, and finding
-  the meter and time in a line that isn't CSV are only tested.
+  the meters and times in a line that isn't CSV are only tested.
 - They end where a request is handed to the HTTP client. They don't say how many attempts a gateway
   gets or how long each has, or that an upload succeeds.
 - They take the options, the config's values, the time now and the time that the run began as given,
@@ -226,27 +238,31 @@ Only tested:
   into the program.
 - Reading a meter file, which is compared with a plain model on generated rows. So is the whole way
   from a file to the CSV. Generated files also test the count of rejected rows, and that other
-  columns and unlisted meters change nothing. Which files are unreadable, and the words for a
-  problem, have examples.
+  columns and unlisted meters change nothing. They test that a second header makes a file unreadable
+  exactly when it differs, and which readings a line that isn't CSV takes away. A first header that
+  lacks a column, and the words for a problem, have examples.
 - The path and the times that a gateway is asked for, the CSV's header and the JSON's field names.
 - That a feeder's list of gaps has none twice.
 - Retries, with every status from 201 to 599, and the pace between attempts and between runs, with
   generated faults and slow connections. That the first waits run side by side.
 - That a file that's cut off is retried and never read, with a cut at each byte, and that other files
   are taken. A file that's cut off over https has no test.
-- That a timeout is named, wherever the last attempt stalls.
+- That a timeout is named, wherever the last attempt stalls. The limit on a TLS handshake, and when
+  it's named, with generated delays and against real https servers.
 - That a day is refused until just the moment that it begins, in six time zones.
 - That a wrong command line exits with 2, that a run without `--date` balances yesterday, that
   `--through` is held to 1 to 31 days, and the day that a stopped run names.
-- That one day's trouble, such as a Retry-After or a dropped connection, costs the next day nothing.
-  Runs of 3 days with generated faults, and one of 31 days, are compared with their days run alone.
+- That one day's trouble, such as a dropped connection, costs the next day nothing but what's left of
+  a Retry-After. Runs of 3 days with generated faults, and one of 31 days, are compared with their
+  days run alone. Runs with generated statuses and waits test when each gateway is asked.
 - That each upload's key is new and its retries share it, against a server that drops a repeated key.
 - The summary, and the choice between exit codes 3 and 4, against fake servers and simulated faults.
   That includes the summary's order, and which meters it calls silent.
 - Size: with `max_gap_intervals` at 4, a gateway with 60,000 meters takes about 5 seconds and 530 MB.
   At 96, its file is over the limit of 256 MiB. Every gateway's file is held in memory at once, so
   that adds up over the gateways. 30,000 small feeders take about 3 seconds and 760 MB. Days add time
-  but not memory: 31 days of those 60,000 meters take about 145 seconds.
+  but not memory: 31 days of those 60,000 meters take about 145 seconds. A damaged line that names
+  all 60,000 at every time takes half a second.
 
 Checked at run time: looking up a meter whose gateway wasn't polled stops the program, though the
 config's check leaves no such meter.

@@ -1094,6 +1094,14 @@ test "a mistake in the config is named, and exits with 2" {
   })
 }
 
+test "a timeout of over a day is refused by its key" {
+  with_tool(() => {
+    set_pace("north", 86_400)
+    add_setting(`"timeout_seconds": 86401`)
+    expect_refusal("config.json --date 2027-01-06", "timeout_seconds")
+  })
+}
+
 test "a line loss that isn't 0 to 100 in steps of 0.01 is refused by its key" {
   value = each("100.01", "4.355", "-0.01", "1e30", "4.3500000000000000001", `"4.35"`, "null", "[]")
   with_tool(() => {
