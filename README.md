@@ -69,6 +69,9 @@ other, so let one end before you start the next.
 
 A day begins by the config's time zone, and one that's under way can be balanced.
 
+**Running an old day again can replace a good report with an empty one.** A run uploads its report
+even if a gateway is down or no longer keeps that day, and the server keeps the latest.
+
 It prints a line for each feeder, and one for each gateway that had a problem. If a gateway's last
 attempt ran out of time, its problem is "no whole answer within timeout_seconds". The feeders with a
 loss come first, worst first, then the unchecked, and then the rest in the config's order:
