@@ -4,6 +4,8 @@ import tasks
 import web
 import ./config { Gateway, Patience }
 import ./day { Window }
+import ./retry_after { Hold, Holds }
+import ./waiting { wait_until }
 
 const max_gateways_at_once = 64
 
@@ -15,59 +17,77 @@ const timer_rounding = 5ms
 
 pub type Download = file(contents: List<u8>) | unreachable(reason: Text)
 
-// When a gateway's Retry-After ends, and its problem on a day when it can't be asked until then.
-pub data Hold { until: MonotonicTime, problem: Text = "its Retry-After hasn't passed" }
+// What came of one gateway on one day. `retry_at` is when its latest Retry-After ends.
+pub data Poll { download: Download, retry_at: MonotonicTime? }
 
-pub data Poll { download: Download, hold: Hold? }
+// What came of all the gateways on one day. `downloads` is in their order, and `retry_times` goes
+// by their names.
+pub data Round { downloads: List<Download>, retry_times: Map<Text, MonotonicTime> }
 
-shared port Polls = semaphore.Semaphore
+shared port Permits = semaphore.Semaphore
 
-// Returns a download for each gateway, in the same order. `holds` is in that order too, and carries
-// each gateway's Retry-After from one day of a run to the next.
 pub fn fetch_all(
   gateways: [Gateway],
   window: Window,
   patience: Patience,
   day_began: MonotonicTime,
-  edit holds: List<Hold?>,
-) -> List<Download> {
-  proved require holds.size == gateways.size
-  claim result.size == gateways.size and holds.size == gateways.size
+  holds: Holds,
+) -> Round {
+  proved require config.have_own_names(gateways)
+  claim result.downloads.size == gateways.size
   claim every gateway in gateways { fetch(gateway: gateway) returned _ }
   claim before fetch(_, _, _, since, _) { since == day_began }
   claim every at, gateway in gateways {
     any fetch(asked, period, _, _, hold) returned poll {
       asked == gateway
         and period == window
-        and hold == (old holds)[at]
-        and poll.download == result[at]
-        and poll.hold == holds[at]
+        and hold == holds.get(gateway.name)
+        and poll.download == result.downloads[at]
+        and poll.retry_at == result.retry_times.get(gateway.name)
     }
   }
 
-  polls = with Polls = semaphore.Semaphore.new(max_gateways_at_once) {
+  polls = with Permits = semaphore.Semaphore.new(max_gateways_at_once) {
     tasks.map_index(
       gateways.size,
-      at => fetch(gateways[at], window, patience, day_began, holds[at]),
+      at => fetch(gateways[at], window, patience, day_began, holds.get(gateways[at].name)),
     )
   }
 
   prove every at, gateway in gateways {
     any fetch(asked, period, _, _, hold) returned poll {
-      asked == gateway and period == window and hold == holds[at] and poll == polls[at]
+      asked == gateway
+        and period == window
+        and hold == holds.get(gateway.name)
+        and poll == polls[at]
     }
   }
 
-  holds = polls.map(poll => poll.hold)
-  var downloads = List<Download>()
-  spec all = polls
-  for done, poll in take polls {
-    invariant downloads.size == done and every at in 0..done { downloads[at] == all[at].download }
+  Round.of(gateways, polls)
+}
 
+// This takes the polls, so that no file is copied.
+fn Round.of(gateways: [Gateway], take polls: List<Poll>) -> Round {
+  proved require polls.size == gateways.size and config.have_own_names(gateways)
+  claim result.downloads.size == gateways.size
+  claim every at, poll in old polls {
+    poll.download == result.downloads[at]
+      and poll.retry_at == result.retry_times.get(gateways[at].name)
+  }
+
+  var downloads = List<Download>(), retry_times = Map<Text, MonotonicTime>()
+  for done, poll in take polls {
+    invariant downloads.size == done
+    invariant every at in 0..done { downloads[at] == (old polls)[at].download }
+    invariant every at, gateway in gateways {
+      retry_times.get(gateway.name) == if at < done { (old polls)[at].retry_at } else { none }
+    }
+
+    if poll.retry_at is some(until) { retry_times[gateways[done].name] = until }
     downloads.push(poll.download)
   }
 
-  downloads
+  Round { downloads, retry_times }
 }
 
 pub fn fetch(
@@ -92,7 +112,9 @@ pub fn fetch(
   // Only a Retry-After with too long to go keeps it from being asked, and that one is kept.
   claim ask.calls.size <= 1
   claim if hold is some(held) and held.until - day_began > time_for_attempts(gateway, patience) {
-    ask never called and result.download == :unreachable(held.problem) and result.hold == hold
+    ask never called
+      and result.download == :unreachable(held.problem)
+      and result.retry_at == some(held.until)
   } else {
     any ask(asked, period, _) returned poll {
       identical(asked, gateway) and period == window and poll == result
@@ -101,26 +123,16 @@ pub fn fetch(
 
   // The waits come before the permit, so that they don't hold up the other gateways.
   if hold is some(held) {
-    if held.until - day_began > time_for_attempts(gateway, patience) {
-      return Poll { download: :unreachable(held.problem), hold }
+    if held.outlasts(day_began, time_for_attempts(gateway, patience)) {
+      return Poll { download: :unreachable(held.problem), retry_at: held.until }
     }
 
     wait_until(held.until)
   }
 
   wait_until(day_began + gateway.time_between_requests)
-  semaphore.with_permit(Polls, () => ask(gateway, window, patience)) catch _ {
+  semaphore.with_permit(Permits, () => ask(gateway, window, patience)) catch _ {
     panic("nothing cancels a fetch")
-  }
-}
-
-fn wait_until(time: MonotonicTime) {
-  claim any Clock.monotonic() returned now { now >= time }
-
-  loop {
-    now = Clock.monotonic()
-    if now >= time { return }
-    if tasks.sleep(time - now) is not :woke { panic("nothing cancels a fetch") }
   }
 }
 
@@ -162,7 +174,7 @@ fn ask(gateway: Gateway, window: Window, patience: Patience) -> Poll {
     failed => :unreachable(failed.describe())
   }
 
-  Poll { download, hold: check.retry_at.map(until => Hold { until }) }
+  Poll { download, retry_at: check.retry_at }
 }
 
 // Sees each attempt's answer before the client decides whether to try again.
@@ -188,22 +200,15 @@ AttemptCheck is web.Http {
       }
     }
 
-    // The client waits a day at most, and never sees the Retry-After of a file that's cut off.
-    if @retry_at is some(until) {
-      if until - Clock.monotonic() >= tasks.deadline_left() {
-        return :ok(:not_sent(:no_turn(:timed_out)))
-      }
-
-      tasks.uncanceled(forever, () => wait_until(until))
+    if @retry_at is some(until) and not retry_after.wait_out(until) {
+      return :ok(:not_sent(:no_turn(:timed_out)))
     }
 
     time_up = Clock.monotonic() + min(request.timeout else forever, tasks.deadline_left())
 
     // Without `is_retried`, an error whose body breaks off would come with no headers.
     answer = web.Http.send(url, web.Route { ..via, is_retried: true }, request)
-    if answer is :ok(:response(reply)) and reply.retry_after(Clock.now(), forever) is some(rest) {
-      @retry_at = Clock.monotonic() + rest
-    }
+    @retry_at = retry_after.end_of(answer) else @retry_at
 
     // The client doesn't say which limit it met, but only the handshake's can end an attempt early.
     @last_met_handshake_limit =

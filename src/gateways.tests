@@ -3,6 +3,7 @@ import client
 import fake_net
 import test_peers { Server, Step, response_steps, send, with_peers }
 import tls { Tls }
+import ./collection { GatewayReport }
 import ./helpers { Seconds, SlowTls, sample_day }
 
 with fake_net, Http = client.new_pool(quiet: true)
@@ -11,7 +12,7 @@ data Heard { port: Int, at_ms: Int, request: Text }
 data Outcome { downloads: List<Download>, heard: List<Heard> }
 
 fn gateway_at(url: Url, time_between_requests: config.Wait = 1s) -> Gateway {
-  Gateway { name: "north", site: web.site(url), time_between_requests, meter_ids: Set() }
+  Gateway { name: Str(url), site: web.site(url), time_between_requests, meter_ids: Set() }
 }
 
 // Ports 80 and 81 accept connections. `answer` gets the port, and how many requests it has had.
@@ -29,6 +30,9 @@ data Setup {
 fn play_with(setup: Setup, gateways: [Gateway], answer: fn(Int, Int) -> List<Step>) -> Outcome {
   window = Window { day: sample_day(), margin: 2 }
   var heard = List<Heard>()
+
+  // With no problem to repeat, a day on which a gateway isn't asked can be told from the others.
+  no_problems = gateways.map(gateway => GatewayReport { name: gateway.name, status: :fetched })
   run = with_peers(
     24h * 7,
     [Server { port: 80, dials: setup.dials }, Server { port: 81 }],
@@ -39,9 +43,11 @@ fn play_with(setup: Setup, gateways: [Gateway], answer: fn(Int, Int) -> List<Ste
       answer(event.port, heard.count(each => each.port == event.port))
     },
     () => {
-      var holds = List<Hold?>.filled(gateways.size, none), downloads = List<Download>()
+      var holds: Holds = Map(), downloads = List<Download>()
       for _ in 0..setup.days {
-        downloads.append(fetch_all(gateways, window, setup.patience, Clock.monotonic(), edit holds))
+        round = fetch_all(gateways, window, setup.patience, Clock.monotonic(), holds)
+        holds = retry_after.holds_after(round.retry_times, no_problems)
+        downloads.append(round.downloads)
       }
 
       downloads
@@ -154,7 +160,7 @@ test "a gateway gets every attempt, even if there are 255 and each one times out
 }
 
 test "many gateways that are failing at once each get every attempt, 64 at a time" {
-  gateways = List.filled_by(70, _ => gateway_at("http://north:80", 1ms))
+  gateways = List.filled_by(70, at => gateway_at("http://north:80/{at}", 1ms))
   setup = Setup { patience: Patience { attempts: 5, timeout: 10s } }
   outcome = play_with(setup, gateways, (_, _) => response_steps(9000, 500, ""))
   expect outcome.heard.count(each => each.at_ms < 9000) == 64
@@ -456,6 +462,14 @@ test "an earlier timeout isn't named if the last attempt failed in some other wa
 
   expect outcome.downloads is [:unreachable(_)]
   expect (outcome.downloads == [out_of_time]) == (fault is :silence)
+}
+
+test "if the last attempts are refused a connection, the problem is that of the last that connected" {
+  fault = each(Fault.silence, :error_500)
+  setup = Setup { dials: [:delay(0), :refused(:not_listening)] }
+  outcome = play_with(setup, [gateway_at("http://north:80")], (_, _) => fault.steps())
+  expect outcome.downloads
+    == [if fault is :silence { out_of_time } else { :unreachable("it answered with status 500") }]
 }
 
 // ## Slow handshakes

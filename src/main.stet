@@ -8,9 +8,10 @@ import zone
 import ./collection { Collection }
 import ./config { Config, Mistake }
 import ./day { Day, Window }
-import ./gateways { Hold }
+import ./gateways
 import ./report { Report }
 import ./reporting_server
+import ./retry_after { Holds }
 import ./summary
 
 const max_days = 31
@@ -53,10 +54,7 @@ claim never uses reporting_server.upload except [reconcile]
 claim never uses gateways.fetch except [gateways.fetch_all]
 claim never uses gateways.ask except [gateways.fetch]
 
-fn reconcile(setup: Config, day: Day, began: MonotonicTime, edit holds: List<Hold?>) -> Report {
-  proved require holds.size == setup.gateways.size
-  claim holds.size == setup.gateways.size
-
+fn reconcile(setup: Config, day: Day, began: MonotonicTime, edit holds: Holds) -> Report {
   // The report is uploaded only after every gateway's file has been fetched or marked unreachable.
   claim before reporting_server.upload(_, _, _) {
     every gateway in setup.gateways { gateways.fetch(gateway: gateway) returned _ }
@@ -95,11 +93,11 @@ fn reconcile(setup: Config, day: Day, began: MonotonicTime, edit holds: List<Hol
   // It depends on nothing but the config, the day and the files, so not on a run's other days.
   claim before reporting_server.upload(_, _, documents) {
     window = Window { day, margin: u8(setup.rules.max_gap) }
-    any gateways.fetch_all(_, _, _, _, _) returned files {
-      files.size == setup.gateways.size
+    any gateways.fetch_all(_, _, _, _, _) returned round {
+      round.downloads.size == setup.gateways.size
         and documents == report.write(
           setup.feeders,
-          Collection.of(setup.gateways, files, window),
+          Collection.of(setup.gateways, round.downloads, window),
           day,
           setup.rules,
         )
@@ -123,20 +121,12 @@ fn reconcile(setup: Config, day: Day, began: MonotonicTime, edit holds: List<Hol
   }
 
   window = Window { day, margin: u8(setup.rules.max_gap) }
-  downloads = gateways.fetch_all(setup.gateways, window, setup.patience, began, edit holds)
-  collected = Collection.of(setup.gateways, downloads, window)
-  keep_problems(edit holds, collected)
+  round = gateways.fetch_all(setup.gateways, window, setup.patience, began, holds)
+  collected = Collection.of(setup.gateways, round.downloads, window)
+  holds = retry_after.holds_after(round.retry_times, collected.gateways)
   documents = report.write(setup.feeders, collected, day, setup.rules)
   reporting_server.upload(setup.reporting_server, setup.patience, documents)
   documents.report
-}
-
-// A gateway that can't be asked on the next day will have this day's problem.
-fn keep_problems(edit holds: List<Hold?>, collected: Collection) {
-  for at, gateway in collected.gateways {
-    edit hold = holds[at] else continue
-    if gateway.problem is some(problem) { hold.problem = problem }
-  }
 }
 
 fn print_summary(uploaded: Report) {
@@ -248,7 +238,7 @@ fn main() -> u8 {
     return Exit.bad_setup.with_message("{e}")
   }
 
-  var has_every_file = true, holds = List<Hold?>.filled(setup.gateways.size, none)
+  var has_every_file = true, holds: Holds = Map()
   for done, day in days {
     invariant reporting_server.upload never failed and reporting_server.upload.calls.size == done
 
