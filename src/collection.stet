@@ -3,7 +3,7 @@ import json { Json }
 import ./config { Gateway, Meter }
 import ./day { Window }
 import ./gaps { Readings }
-import ./gateways { Download }
+import ./gateway_call { Download }
 import ./meter_file { MeterFile }
 
 pub type Collection { pub readonly gateways: List<GatewayReport>, files: Map<Text, MeterFile> }

@@ -1,8 +1,10 @@
-// These tests play the gateways on simulated sockets.
+// These tests play the gateways on simulated sockets. They go through `fetch_all`, so they cover
+// gateway_call, attempts and retry_after too.
 import client
 import fake_net
 import test_peers { Server, Step, response_steps, send, with_peers }
 import tls { Tls }
+import web
 import ./collection { GatewayReport }
 import ./helpers { Seconds, SlowTls, sample_day }
 

@@ -6,7 +6,7 @@ import web
 import zone
 import ./config { Gateway }
 import ./day { Day }
-import ./gateways { Download }
+import ./gateway_call { Download }
 
 // 2027-01-06 in UTC.
 pub fn sample_day() -> Day {

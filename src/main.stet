@@ -8,6 +8,7 @@ import zone
 import ./collection { Collection }
 import ./config { Config, Mistake }
 import ./day { Day, Window }
+import ./gateway_call
 import ./gateways
 import ./report { Report }
 import ./reporting_server
@@ -46,18 +47,18 @@ table Exit                   | code: u8 {
 fn Exit.with_message(self, message: LogLine) -> u8 { io.report(@code, "feeder-balance: {message}") }
 
 // Nothing reaches the network but the fetches and the upload, and only `reconcile` does either.
-claim never uses network except [gateways.ask, reporting_server.upload]
+claim never uses network except [gateway_call.fetch_now, reporting_server.upload]
 claim never uses gateways.fetch_all except [reconcile]
 claim never uses reporting_server.upload except [reconcile]
 
 // No fetch skips the wait for its gateway's first turn, or for its Retry-After.
-claim never uses gateways.fetch except [gateways.fetch_all]
-claim never uses gateways.ask except [gateways.fetch]
+claim never uses gateways.fetch_in_turn except [gateways.fetch_all]
+claim never uses gateway_call.fetch_now except [gateways.fetch_in_turn]
 
 fn reconcile(setup: Config, day: Day, began: MonotonicTime, edit holds: Holds) -> Report {
   // The report is uploaded only after every gateway's file has been fetched or marked unreachable.
   claim before reporting_server.upload(_, _, _) {
-    every gateway in setup.gateways { gateways.fetch(gateway: gateway) returned _ }
+    every gateway in setup.gateways { gateways.fetch_in_turn(gateway: gateway) returned _ }
   }
 
   // The uploaded report names every gateway.
@@ -78,7 +79,7 @@ fn reconcile(setup: Config, day: Day, began: MonotonicTime, edit holds: Holds) -
           report.are_real(documents.report.feeders[n].losses, feeder, collected, day)
         })
         and every at, gateway in setup.gateways {
-          any gateways.fetch(asked, window, _, _, _) returned poll {
+          any gateways.fetch_in_turn(asked, window, _, _, _) returned poll {
             asked == gateway
               and window.day == day
               and window.margin >= setup.rules.max_gap

@@ -2,7 +2,7 @@ import ./balance { Rules }
 import ./collection { Collection }
 import ./config { Feeder }
 import ./day { Window }
-import ./gateways { Download }
+import ./gateway_call { Download }
 import ./helpers { download_of, gateway_named, sample_day }
 
 // `meters` has the head and then the others, each as gateway/id.
