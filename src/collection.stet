@@ -2,8 +2,10 @@
 import json { Json }
 import ./config { Gateway, Meter }
 import ./day { Window }
+import ./file_lines { SecondHeader }
 import ./gaps { Readings }
 import ./gateway_call { Download }
+import ./header { NoHeader }
 import ./meter_file { MeterFile }
 
 pub type Collection { pub readonly gateways: List<GatewayReport>, files: Map<Text, MeterFile> }
@@ -89,9 +91,8 @@ fn open(gateway: Gateway, download: Download, window: Window) -> (GatewayReport,
     :file(contents) => {
       file = meter_file.read(contents, gateway.meter_ids, window) catch e {
         return without_file(name, :unreadable, match e {
-          meter_file.NoHeader(_) => "its file lacks the columns meter, start and wh"
-          meter_file.SecondHeader(second) =>
-            "line {second.line}: a second header differs from the first"
+          NoHeader(_) => "its file lacks the columns meter, start and wh"
+          SecondHeader(second) => "line {second.line}: a second header differs from the first"
         })
       }
 

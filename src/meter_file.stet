@@ -1,9 +1,10 @@
 // Reads a gateway's file, which is CSV with the columns meter, start and wh.
-import csv
 import time
 import ./damaged_line
 import ./day { Window }
+import ./file_lines { SecondHeader }
 import ./gaps { Readings }
+import ./header { NoHeader, Row }
 
 pub type MeterFile {
   // This has each meter that was asked for, even if it has no readings, and no other.
@@ -40,11 +41,6 @@ pub table RowProblem | message: Str {
   conflict           | "another row has a different reading for that meter and interval"
 }
 
-pub data NoHeader {}
-
-// A later header differs from the first, so what the file's cells mean isn't known.
-pub data SecondHeader { line: Int }
-
 // Reads the rows of the meters in `ids`. A bad row is counted and left out, so that one faulty
 // meter doesn't cost a whole substation's readings.
 pub fn read(contents: [u8], ids: Set<Text>, window: Window) -> MeterFile
@@ -53,85 +49,25 @@ pub fn read(contents: [u8], ids: Set<Text>, window: Window) -> MeterFile
     every id: Text { result.meters.has(id) == ids.has(id) }
   }
 
-  // The columns that aren't used may share a name, and may hold text that isn't UTF-8.
-  options = csv.Options { header_rules: csv.HeaderRules { duplicate_names: :first } }
-  var file = MeterFile.empty(), rows = csv.named_line_reader_with(options), line_number = 0
+  var file = MeterFile.empty(), lines = file_lines.Reader.new()
   for id in ids { file.meters[id] = Map() }
   spellings = damaged_line.Spellings.of(ids)
 
   for line in contents.split('\n') {
-    line_number += 1
-    text = text_of(line, rows.max_row_bytes)
-    if not rows.names.is_empty() and header_in(text) is some(columns) {
-      check_columns(rows.names)
-      if columns != rows.names.map(name => bare(name)) { fail SecondHeader { line: line_number } }
-      continue
-    }
-
-    var outcome = rows.add_line(text)
-
-    // No cell has a line break, so a stray quote mustn't swallow the lines after it.
-    if rows.is_mid_row() {
-      _ = rows.end()
-      outcome = :invalid(:unclosed_quote)
-    }
-
-    match outcome {
-      :need_input => {}
-      :invalid(_) => {
-        file.reject(line_number, :not_csv)
+    match lines.read(line) {
+      :header_or_blank => {}
+      :row => file.add(lines.row(), window) catch problem {
+        file.reject(lines.line_number, problem)
+      }
+      :damaged => {
+        file.reject(lines.line_number, :not_csv)
         file.doubt_damaged(damaged_line.mentions(line, spellings, window))
       }
-      :row => file.add(row_of(rows), window) catch RowProblem(problem) {
-        file.reject(line_number, problem)
-      }
     }
   }
 
-  check_columns(rows.names)
+  if not lines.has_header() { fail NoHeader {} }
   file
-}
-
-fn check_columns(columns: [Text]) {
-  for column in ["meter", "start", "wh"] {
-    if columns.count(name => name == column) != 1 { fail NoHeader {} }
-  }
-}
-
-// Returns the line's cells if it's a header, which has the cells meter and start, and no time.
-fn header_in(line: Str) -> List<Text>? {
-  // These quick checks come first, so that a row isn't parsed twice.
-  if not line.contains("start") { return none }
-  if line.split(',').any(cell => time.parse(cell.trim_chars(padding)) is not none) { return none }
-
-  cells = cells_of(line).map(cell => bare(cell))
-  if cells.has("meter") and cells.has("start") { cells } else { none }
-}
-
-const padding = ascii_set("\" \t\r")
-
-// A damaged line's quotes can't be relied on, so there every comma ends a cell.
-fn cells_of(line: Str) -> List<Text> {
-  rows = csv.rows(line, ',') catch _ { return line.split(',').map(cell => "{cell}") }
-  rows.join([])
-}
-
-// Files that were joined together may each begin with a byte-order mark.
-fn bare(name: Str) -> Text { name.replace("\u{feff}", "").trim_chars(padding) }
-
-// Of a line that's too long to be a row, this copies just enough to show that it is.
-fn text_of(line: [u8], max_row_bytes: Size) -> Text {
-  (line.strip_suffix("\r") else line).first_items(max_row_bytes + 1).utf8_lossy()
-}
-
-data Row { meter: Str, start: Str, wh: Str }
-
-fn row_of(rows: csv.LineReader) -> Row {
-  Row {
-    meter: (rows.get("meter") else fail NoHeader {}).trim(),
-    start: (rows.get("start") else fail NoHeader {}).trim(),
-    wh: (rows.get("wh") else fail NoHeader {}).trim(),
-  }
 }
 
 fn MeterFile.add(edit self, row: Row, window: Window) {

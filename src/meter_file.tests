@@ -122,6 +122,11 @@ test "a file that lacks one column is refused" {
   ) fails NoHeader {}
 }
 
+test "a file whose first line is damaged is refused, whatever comes later" {
+  first = each<Text>(`me"ter,start,wh`, `"meter,start,wh`, "x".repeat((1 << 20) + 1))
+  expect read_text("{first}\nmeter,start,wh\na,2027-01-06T00:00:00Z,5") fails NoHeader {}
+}
+
 test "a later header counts even if it's padded or damaged, or has no rows below it" {
   header = each(" meter , start , varh ", `"meter","start","varh`, `meter,start,wh,vo"lts`)
   expect read_rows(["a,2027-01-06T00:00:00Z,5", "", header]) fails SecondHeader { line: 4 }
@@ -136,6 +141,20 @@ test "a line isn't a header if it has a time, or lacks the cell meter or start" 
   )
   file = read_text("meter,start,wh,note\n{line}\na,2027-01-06T00:00:00Z,5,x")
   expect file.of("a") == [(0, 5)] and file.rejected_rows == 0
+}
+
+test "a line with a time isn't a header, even if it's damaged or the time is padded or quoted" {
+  line = each(`meter,start,"2027-01-06T00:15:00Z`, `meter,start, "2027-01-06T00:15:00Z" `)
+  file = read_rows([line, "a,2027-01-06T00:00:00Z,5"])
+  expect file.of("a") == [(0, 5)]
+    and file.first_rejection == Rejection { line: 2, problem: :not_csv }
+}
+
+test "a damaged line's meter and time are found despite a quote inside, or a megabyte before" {
+  damaged =
+    each<Text>(`M"1,2027-01-06T00:"00:00Z,7`, "{"x".repeat(1 << 20)},M1,2027-01-06T00:00:00Z")
+  file = read_rows(["M1,2027-01-06T00:00:00Z,5", damaged])
+  expect file.of("M1") == [] and file.rejected_rows == 1
 }
 
 test "a repeated header isn't a bad row of a meter that's called meter" {
