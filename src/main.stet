@@ -1,40 +1,19 @@
-// feeder-balance CONFIG [--date YYYY-MM-DD [--through YYYY-MM-DD]]
+// Runs the command: reads the config, reconciles each chosen day in turn, and picks the exit code.
 import cli
 import client
 import io
 import settings
-import time
-import zone
+import ./run_days { chosen_days, is_day_in }
 import ./collection { Collection }
-import ./config { Config, Mistake }
+import ./config { Config }
 import ./day { Day, Window }
 import ./gateway_call
 import ./gateways
+import ./options { Options }
 import ./report { Report }
 import ./reporting_server
 import ./retry_after { Holds }
 import ./summary
-
-const max_days = 31
-
-// Balances a day of meter readings for each feeder, and uploads a report of the losses.
-data Options {
-  config: cli.File,
-  date: time.Date?,     // the day to balance, if it isn't yesterday
-  through: time.Date?,  // balance each day from --date through this one, up to 31 days
-}
-  where through is none or date is not none, "--through needs --date",
-    day_count(date, through) >= 1, "--through is before --date",
-    day_count(date, through) <= max_days, "--through makes more than 31 days"
-
-Options is cli.Cli {
-  config as "CONFIG", date as "--date YYYY-MM-DD", through as "--through YYYY-MM-DD"
-}
-
-fn day_count(date: time.Date?, through: time.Date?) -> Int {
-  (some(first), some(last)) = (date, through) else return 1
-  last.day_number() - first.day_number() + 1
-}
 
 table Exit                   | code: u8 {
   uploaded                   | 0
@@ -130,59 +109,6 @@ fn reconcile(setup: Config, day: Day, began: MonotonicTime, edit holds: Holds) -
   documents.report
 }
 
-fn print_summary(uploaded: Report) {
-  Console.print("Uploaded the report for {uploaded.date}.")
-  for line in summary.feeder_lines(uploaded) { Console.print(line) }
-
-  for gateway in uploaded.gateways {
-    problem = gateway.problem else continue
-    state = match gateway.status {
-      :fetched => "{gateway.rejected_rows.with_noun("row", "rows")} rejected"
-      :unreachable | :unreadable => "{gateway.status.name}"
-    }
-
-    Console.print("gateway {gateway.name}: {state} ({problem})")
-  }
-}
-
-spec fn Options.days_asked(self) -> Int {
-  if @date is some(first) and @through is some(last) {
-    last.day_number() - first.day_number() + 1
-  } else {
-    1
-  }
-}
-
-// Whether `date` is the one to balance once `done` days have been.
-spec fn Options.asks_for(self, date: time.Date, done: Int) -> Bool {
-  done < @days_asked()
-    and if @date is some(first) { date.day_number() == first.day_number() + done } else { true }
-}
-
-spec fn is_day_in(day: Day, local: zone.Zone) -> Bool { Day.of(day.date, local) == day }
-
-// Every day is checked before the first is balanced, so that a run that's refused sends nothing.
-fn chosen_days(options: Options, local: zone.Zone, now: Moment) -> List<Day> fails Mistake {
-  claim if succeeds {
-    result.size == options.days_asked() and every at, day in result {
-      options.asks_for(day.date, at) and is_day_in(day, local) and day.start_of(0) <= now
-    }
-  }
-
-  first =
-    options.date else local.to_local(now).date.plus_days(-1) else panic("today has a yesterday")
-  last = options.through else return [begun_day(first, local, now)]
-  first.through(last).map(date => {
-    begun_day(date, local, now) catch e { fail Mistake { message: "{e} ({date})" } }
-  })
-}
-
-fn begun_day(date: time.Date, local: zone.Zone, now: Moment) -> Day fails Mistake {
-  if local.start_of_day(date) > now { fail Mistake { message: "that day hasn't begun" } }
-  Day.of(date, local)
-    else fail Mistake { message: "that date doesn't divide into 15-minute intervals" }
-}
-
 fn main() -> u8 {
   // A run doesn't start a day over, which would upload a second report.
   claim before reconcile(_, day, _, _) {
@@ -255,7 +181,7 @@ fn main() -> u8 {
       )
     }
 
-    print_summary(uploaded)
+    for line in summary.lines(uploaded) { Console.print(line) }
     if uploaded.gateways.any(gateway => gateway.status is not :fetched) { has_every_file = false }
 
     // The next day waits for each gateway's turn, as a new run would.

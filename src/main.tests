@@ -3,6 +3,7 @@
 import json
 import multipart
 import tasks
+import time
 import server/scenarios {
   Behavior, CommandResult, FakeResponse, PeerRequest, Peers, checkpoint, peer_address, read_file,
   run_command, set_peer, set_peer_behavior, wait, write_file,

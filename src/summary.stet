@@ -1,23 +1,43 @@
-// Words the summary's lines about the feeders.
+// Words the summary that's printed once a day's report has been uploaded.
+import ./collection { GatewayReport }
 import ./config { Meter }
 import ./report { FeederReport, Report }
 
 const max_silent_named = 3
 
+pub fn lines(uploaded: Report) -> List<Text> {
+  ["Uploaded the report for {uploaded.date}."]
+    + feeder_lines(uploaded)
+    + uploaded.gateways.filter_map(gateway => gateway_line(gateway))
+}
+
+// Only a gateway that had a problem gets a line.
+fn gateway_line(gateway: GatewayReport) -> Text? {
+  problem = try gateway.problem
+  state = match gateway.status {
+    :fetched => "{gateway.rejected_rows.with_noun("row", "rows")} rejected"
+    :unreachable | :unreadable => "{gateway.status.name}"
+  }
+
+  "gateway {gateway.name}: {state} ({problem})"
+}
+
 // The ranked feeders come first, then the unchecked, and then the rest in the config's order.
-pub fn feeder_lines(uploaded: Report) -> List<Text> {
+fn feeder_lines(uploaded: Report) -> List<Text> {
   var places = Map<Text, Int>()
   for place, name in uploaded.ranking + uploaded.unchecked { places[name] = place }
 
   fetched =
     Set<Text>.of(uploaded.gateways.filter(each => each.status is :fetched).map(each => each.name))
   uploaded.feeders
-    .map(feeder => (places.get(feeder.name) else places.size, line_for(feeder, uploaded, fetched)))
+    .map(
+      feeder => (places.get(feeder.name) else places.size, feeder_line(feeder, uploaded, fetched))
+    )
     .sorted_by(((place, _)) => place)
     .map(((_, line)) => line)
 }
 
-fn line_for(feeder: FeederReport, uploaded: Report, fetched: Set<Text>) -> Text {
+fn feeder_line(feeder: FeederReport, uploaded: Report, fetched: Set<Text>) -> Text {
   counts = feeder.intervals
   unsure = "{counts.estimated} estimated, {counts.incomplete} incomplete"
   if not feeder.is_checked() {
