@@ -3,16 +3,14 @@ import cli
 import client
 import io
 import settings
-import ./run_days { chosen_days, is_day_in }
-import ./collection { Collection }
-import ./config { Config }
-import ./day { Day, Window }
+import ./config
 import ./gateway_call
 import ./gateways
 import ./options { Options }
-import ./report { Report }
+import ./reconciler { reconcile }
 import ./reporting_server
 import ./retry_after { Holds }
+import ./run_days { chosen_days, is_day_in }
 import ./summary
 
 table Exit                   | code: u8 {
@@ -33,81 +31,6 @@ claim never uses reporting_server.upload except [reconcile]
 // No fetch skips the wait for its gateway's first turn, or for its Retry-After.
 claim never uses gateways.fetch_in_turn except [gateways.fetch_all]
 claim never uses gateway_call.fetch_now except [gateways.fetch_in_turn]
-
-fn reconcile(setup: Config, day: Day, began: MonotonicTime, edit holds: Holds) -> Report {
-  // The report is uploaded only after every gateway's file has been fetched or marked unreachable.
-  claim before reporting_server.upload(_, _, _) {
-    every gateway in setup.gateways { gateways.fetch_in_turn(gateway: gateway) returned _ }
-  }
-
-  // The uploaded report names every gateway.
-  claim before reporting_server.upload(_, _, documents) {
-    documents.report.gateways.size == setup.gateways.size
-      and every at, gateway in setup.gateways { documents.report.gateways[at].name == gateway.name }
-  }
-
-  // It ranks each feeder that has a loss, once, and no other.
-  claim before reporting_server.upload(_, _, documents) { documents.report.ranks_each_once() }
-
-  // What's uploaded is worked out from the files that this call fetched, each from its own gateway.
-  // Each was asked for enough of the days on each side to measure a gap across midnight.
-  claim before reporting_server.upload(_, _, documents) {
-    any Collection.of(_, _, _) returned collected {
-      documents.are_true_to(setup.feeders, collected, day, setup.rules)
-        and (every n, feeder in setup.feeders {
-          report.are_real(documents.report.feeders[n].losses, feeder, collected, day)
-        })
-        and every at, gateway in setup.gateways {
-          any gateways.fetch_in_turn(asked, window, _, _, _) returned poll {
-            asked == gateway
-              and window.day == day
-              and window.margin >= setup.rules.max_gap
-              and collected.has_file(gateway, poll.download, window)
-              and (documents.report.gateways[at].status is :unreachable)
-                == (poll.download is :unreachable(_))
-          }
-        }
-    }
-  }
-
-  // It depends on nothing but the config, the day and the files, so not on a run's other days.
-  claim before reporting_server.upload(_, _, documents) {
-    window = Window { day, margin: u8(setup.rules.max_gap) }
-    any gateways.fetch_all(_, _, _, _, _) returned round {
-      round.downloads.size == setup.gateways.size
-        and documents == report.write(
-          setup.feeders,
-          Collection.of(setup.gateways, round.downloads, window),
-          day,
-          setup.rules,
-        )
-    }
-  }
-
-  // Each gateway's first wait counts from when this day's work began.
-  claim before gateways.fetch_all(_, _, _, since, _) { since == began }
-
-  // It's uploaded once, to the config's server, and the summary is of that report.
-  claim reporting_server.upload.calls.size <= 1
-  claim before reporting_server.upload(_, _, documents) { documents.report.date == day.date }
-  claim if succeeds {
-    reporting_server.upload called and reporting_server.upload never failed
-  }
-
-  claim if succeeds {
-    any reporting_server.upload(server, _, documents) returned _ {
-      server == setup.reporting_server and documents.report == result
-    }
-  }
-
-  window = Window { day, margin: u8(setup.rules.max_gap) }
-  round = gateways.fetch_all(setup.gateways, window, setup.patience, began, holds)
-  collected = Collection.of(setup.gateways, round.downloads, window)
-  holds = retry_after.holds_after(round.retry_times, collected.gateways)
-  documents = report.write(setup.feeders, collected, day, setup.rules)
-  reporting_server.upload(setup.reporting_server, setup.patience, documents)
-  documents.report
-}
 
 fn main() -> u8 {
   // A run doesn't start a day over, which would upload a second report.

@@ -9,6 +9,7 @@ import server/scenarios {
   run_command, set_peer, set_peer_behavior, wait, write_file,
 }
 import ./helpers { sample_day }
+import ./report
 
 with scenarios
 
@@ -94,7 +95,7 @@ fn last_upload() -> Upload {
 
 fn uploaded_dates() -> List<Text> { Peers.uploads.values().map(upload => upload.date) }
 
-fn Upload.decoded(self) -> Report { json.decode<Report>(@report) }
+fn Upload.decoded(self) -> report.Report { json.decode<report.Report>(@report) }
 
 fn Upload.loss_rows(self) -> List<Text> {
   @intervals.lines().filter(row => row.contains(",loss,")).map(row => "{row}")
