@@ -1,0 +1,93 @@
+// Tests that no gateway is polled faster than it tolerates, within a run or from one to the next.
+import server/scenarios { Peers, checkpoint, run_command, set_peer, write_file }
+import ./fake_servers { Servers }
+import ./scene {
+  PaceSeconds, add_setting, edit_config, offline_config, poll_times, set_pace, timed_run, with_tool,
+}
+
+with scenarios, Peers = Servers {}
+
+test "each gateway is polled at the pace that the config gives it" {
+  with_tool(() => {
+    edit_config(`"name": "south"`, `"name": "south", "seconds_between_requests": 300`)
+    for gateway in ["north", "south"] { set_peer(gateway, :status(500)) }
+    since = checkpoint()
+    expect run_command("config.json").exit_code == 1
+
+    polls = since.outgoing_calls("GET")
+    north = polls.filter(poll => poll.peer == "north")
+    south = polls.filter(poll => poll.peer == "south")
+    expect north.size == 4 and north[3].at - north[0].at < 15_000
+    expect south.size == 4
+    for at in 1..4 { expect south[at].at - south[at - 1].at >= 300_000 }
+  })
+}
+
+test "a run that follows a failed upload at once doesn't poll a gateway too soon" {
+  with_tool(() => {
+    set_pace("south", 5)
+    set_peer("reports", :status(400))
+    since = checkpoint()
+    for _ in 0..2 { expect run_command("config.json").exit_code == 3 }
+    expect poll_times(since, "south") is [first, second] and second - first >= 5000
+  })
+}
+
+data DrawnRun { south: Trouble, is_upload_refused: Bool }
+type Trouble = fine | busy | gone | dropping | silent
+
+table response_in(trouble: Trouble) -> scenarios.PeerResponse {
+  :fine     => :ok
+  :busy     => :status(503)
+  :gone     => :status(404)
+  :dropping => :drop
+  :silent   => :stall
+}
+
+test "however runs end, and though each starts as the last one ends, every pace is kept" (
+  runs: [DrawnRun; 3],
+  north_pace: PaceSeconds,
+  south_pace: PaceSeconds,
+) {
+  with_tool(() => {
+    add_setting(`"attempts": 2, "timeout_seconds": 1`)
+    set_pace("north", north_pace)
+    set_pace("south", south_pace)
+    since = checkpoint()
+    for run in runs {
+      set_peer("south", response_in(run.south))
+      set_peer("reports", if run.is_upload_refused { :status(400) } else { :ok })
+      _ = run_command("config.json")
+    }
+
+    for (gateway, pace) in [("north", north_pace), ("south", south_pace)] {
+      times = poll_times(since, gateway)
+      expect times.size >= runs.size
+      for at in 1..times.size { expect times[at] - times[at - 1] >= pace * 1000 }
+    }
+  })
+}
+
+test "a gateway's time between requests is 1 second, unless the config says otherwise" {
+  with_tool(() => {
+    write_file("config.json", offline_config([("north", "north", "")]))
+    (run, took_ms) = timed_run("config.json --date 2027-01-06")
+    expect run.exit_code == 3
+      and run.stdout == ""
+      and run.stderr.contains("can't upload the report")
+    expect 1000 <= took_ms < 1100
+  })
+}
+
+test "the gateways' first waits run side by side" {
+  names: [Str] = ["north", "south", "east", "west"]
+  gateways = names.map(name => (name, name, `, "seconds_between_requests": 3`))
+  with_tool(() => {
+    write_file("config.json", offline_config(gateways))
+    (run, took_ms) = timed_run("config.json --date 2027-01-06")
+    expect run.exit_code == 3
+      and run.stdout == ""
+      and run.stderr.contains("can't upload the report")
+    expect 3000 <= took_ms < 3100
+  })
+}
