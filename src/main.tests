@@ -4,7 +4,7 @@ import server/scenarios {
   Behavior, CommandResult, Peers, checkpoint, run_command, set_peer_behavior,
 }
 import ./runs/fake_servers { Servers, elm_loss, last_upload, oak_loss }
-import ./runs/scene { add_setting, add_to_feeder, edit_config, with_tool }
+import ./runs/scene { add_setting, add_to, edit_config, with_tool }
 
 with scenarios, Peers = Servers {}
 
@@ -32,7 +32,7 @@ test "the summary puts the worst feeder first, and the upload keeps the config's
 
     """
   with_tool(() => {
-    add_to_feeder("elm", `"unmetered": [{"wh": 44}]`)
+    add_to("elm", `"unmetered": [{"wh": 44}]`)
     expect run_command("config.json") == CommandResult { stdout: printed }
     expect last_upload().decoded().ranking == ["oak", "elm"]
     expect last_upload().decoded().feeders.map(feeder => feeder.name) == ["elm", "oak"]
@@ -64,7 +64,7 @@ test "the config's threshold and gap limit are used" {
 
 test "a feeder's line loss is allowed for, on that feeder alone" {
   with_tool(() => {
-    add_to_feeder("elm", `"line_loss_percent": 4.35`)
+    add_to("elm", `"line_loss_percent": 4.35`)
     expect run_command("config.json").stdout.contains("feeder elm: 43 Wh lost in 1 interval, ")
     expect last_upload().loss_rows()
       == ["elm,2027-02-28T12:00:00.000Z,loss,150,100,50,0,0,7,43", oak_loss]
@@ -83,7 +83,7 @@ test "a load goes by the clock in the config's time zone, also on days when it c
   )
   with_tool(() => {
     add_setting(`"time_zone": "Europe/Berlin"`)
-    add_to_feeder("oak", `"unmetered": [{"wh": 9, "from": "01:45", "to": "02:15"}]`)
+    add_to("oak", `"unmetered": [{"wh": 9, "from": "01:45", "to": "02:15"}]`)
     expect run_command("config.json --date {date}").exit_code == 0
     lit = last_upload().intervals.lines().filter(row => row.ends_with(",9,-9"))
     expect lit.map(row => row[15..20]) == utc_starts

@@ -1,31 +1,30 @@
 // Tests that no gateway is polled faster than it tolerates, within a run or from one to the next.
-import server/scenarios { Peers, checkpoint, run_command, set_peer, write_file }
+import server/scenarios { Peers, checkpoint, run_command, set_peer }
 import ./fake_servers { Servers }
 import ./scene {
-  PaceSeconds, add_setting, edit_config, offline_config, poll_times, set_pace, timed_run, with_tool,
+  PaceSeconds, add_setting, expect_not_uploaded, nowhere, poll_times, set_pace, timed_run,
+  with_elm_at, with_servers_down, with_tool,
 }
 
 with scenarios, Peers = Servers {}
 
 test "each gateway is polled at the pace that the config gives it" {
   with_tool(() => {
-    edit_config(`"name": "south"`, `"name": "south", "seconds_between_requests": 300`)
+    set_pace("south", 300s)
     for gateway in ["north", "south"] { set_peer(gateway, :status(500)) }
     since = checkpoint()
     expect run_command("config.json").exit_code == 1
 
-    polls = since.outgoing_calls("GET")
-    north = polls.filter(poll => poll.peer == "north")
-    south = polls.filter(poll => poll.peer == "south")
-    expect north.size == 4 and north[3].at - north[0].at < 15_000
+    (north, south) = (poll_times(since, "north"), poll_times(since, "south"))
+    expect north.size == 4 and north[3] - north[0] < 15_000
     expect south.size == 4
-    for at in 1..4 { expect south[at].at - south[at - 1].at >= 300_000 }
+    for at in 1..4 { expect south[at] - south[at - 1] >= 300_000 }
   })
 }
 
 test "a run that follows a failed upload at once doesn't poll a gateway too soon" {
   with_tool(() => {
-    set_pace("south", 5)
+    set_pace("south", 5s)
     set_peer("reports", :status(400))
     since = checkpoint()
     for _ in 0..2 { expect run_command("config.json").exit_code == 3 }
@@ -51,8 +50,8 @@ test "however runs end, and though each starts as the last one ends, every pace 
 ) {
   with_tool(() => {
     add_setting(`"attempts": 2, "timeout_seconds": 1`)
-    set_pace("north", north_pace)
-    set_pace("south", south_pace)
+    set_pace("north", 1s * north_pace)
+    set_pace("south", 1s * south_pace)
     since = checkpoint()
     for run in runs {
       set_peer("south", response_in(run.south))
@@ -69,25 +68,19 @@ test "however runs end, and though each starts as the last one ends, every pace 
 }
 
 test "a gateway's time between requests is 1 second, unless the config says otherwise" {
-  with_tool(() => {
-    write_file("config.json", offline_config([("north", "north", "")]))
+  with_servers_down(() => {
     (run, took_ms) = timed_run("config.json --date 2027-01-06")
-    expect run.exit_code == 3
-      and run.stdout == ""
-      and run.stderr.contains("can't upload the report")
+    expect_not_uploaded(run)
     expect 1000 <= took_ms < 1100
   })
 }
 
 test "the gateways' first waits run side by side" {
   names: [Str] = ["north", "south", "east", "west"]
-  gateways = names.map(name => (name, name, `, "seconds_between_requests": 3`))
-  with_tool(() => {
-    write_file("config.json", offline_config(gateways))
+  with_elm_at(nowhere, names.map(name => (name, "{nowhere}/{name}")), () => {
+    for name in names { set_pace(name, 3s) }
     (run, took_ms) = timed_run("config.json --date 2027-01-06")
-    expect run.exit_code == 3
-      and run.stdout == ""
-      and run.stderr.contains("can't upload the report")
+    expect_not_uploaded(run)
     expect 3000 <= took_ms < 3100
   })
 }

@@ -77,7 +77,7 @@ test "whatever a gateway answers, it's asked as soon as its Retry-After allows, 
   dates: List<Text> = ["2027-01-02", "2027-01-03", "2027-01-04"]
   with_tool(() => {
     add_setting("\"attempts\": {attempts}")
-    set_pace("south", pace)
+    set_pace("south", 1s * pace)
     for at, answer in answers {
       var reply = FakeResponse { status: answer.status.code, body: "meter,start,wh\n" }
       if answer.rest is some(rest) { reply.headers.push(("retry-after", "{rest}")) }

@@ -7,33 +7,37 @@ import ./fake_servers { Servers }
 
 with scenarios, Peers = Servers {}
 
-// Elm's meters are all at the north gateway, and oak has one at each.
+// ## The config
+
 const config_template = `
   {
     "report_url": "REPORTS/balances",
-    "max_gap_intervals": 2,
-    "gateways": [{"name": "north", "url": "NORTH"}, {"name": "south", "url": "SOUTH"}],
-    "feeders": [
-      {
-        "name": "elm",
-        "head": {"gateway": "north", "id": "H1"},
-        "downstream": [{"gateway": "north", "id": "M1"}, {"gateway": "north", "id": "M2"}]
-      },
-      {
-        "name": "oak",
-        "head": {"gateway": "north", "id": "H2"},
-        "downstream": [{"gateway": "south", "id": "M1"}]
-      }
-    ]
+    "max_gap_intervals": MAX_GAP,
+    "gateways": [GATEWAYS],
+    "feeders": [FEEDERS]
   }
   `
 
-pub fn with_tool(scene: fn()) {
+// Each gateway is a name and an address. Each feeder is a name and its meters, from the head on, as
+// in "north/H north/M".
+pub fn write_config(reports: Str, gateways: [(Str, Text)], feeders: [(Str, Str)], max_gap: Int) {
   text = config_template
-    .replace("REPORTS", peer_address("reports"))
-    .replace("NORTH", peer_address("north"))
-    .replace("SOUTH", peer_address("south"))
-  scenarios.run(main.main, autostart: false, files: [("config.json", text)], scene)
+    .replace("REPORTS", reports)
+    .replace("MAX_GAP", "{max_gap}")
+    .replace("GATEWAYS", gateways.map(((name, url)) => gateway_entry(name, url)).join(", "))
+    .replace("FEEDERS", feeders.map(((name, meters)) => feeder_entry(name, meters)).join(", "))
+  write_file("config.json", text)
+}
+
+fn gateway_entry(name: Str, url: Str) -> Text { "\{\"name\": \"{name}\", \"url\": \"{url}\"\}" }
+
+fn feeder_entry(name: Str, meters: Str) -> Text {
+  entries = meters.words().map(meter => {
+    (gateway, some(id)) = meter.cut('/') else panic("that's a meter")
+    "\{\"gateway\": \"{gateway}\", \"id\": \"{id}\"\}"
+  })
+
+  "\{\"name\": \"{name}\", \"head\": {entries[0]}, \"downstream\": [{entries[1..].join(", ")}]\}"
 }
 
 pub fn edit_config(from: Str, to: Str) {
@@ -44,43 +48,59 @@ pub fn edit_config(from: Str, to: Str) {
 
 pub fn add_setting(member: Str) { edit_config(`"gateways"`, "{member}, \"gateways\"") }
 
-pub fn add_to_feeder(feeder: Str, members: Str) {
-  name = "\"name\": \"{feeder}\""
-  edit_config(name, "{name}, {members}")
+// `name` is a feeder's or a gateway's.
+pub fn add_to(name: Str, members: Str) {
+  entry = "\"name\": \"{name}\""
+  edit_config(entry, "{entry}, {members}")
 }
 
-pub fn set_pace(gateway: Str, seconds: Int) {
-  name = "\"name\": \"{gateway}\""
-  edit_config(name, "{name}, \"seconds_between_requests\": {seconds}")
+pub type PaceSeconds = Int where 1 <= it <= 120
+
+pub fn set_pace(gateway: Str, pace: Duration) {
+  add_to(gateway, "\"seconds_between_requests\": {pace.float_seconds()}")
 }
 
-// Returns when each request since the checkpoint reached the gateway, in milliseconds.
-pub fn poll_times(since: scenarios.Checkpoint, gateway: Str) -> List<Int> {
-  since.outgoing_calls("GET").filter(poll => poll.peer == gateway).map(poll => poll.at)
-}
+// ## The scenes
 
-// Returns a config whose servers are all down. Each gateway is a name, a path and more settings.
-pub fn offline_config(gateways: [(Str, Str, Str)]) -> Text {
-  entries = gateways.map(((name, path, more)) => {
-    "\{\"name\": \"{name}\", \"url\": \"http://127.0.0.1:1/{path}\"{more}\}"
+pub fn with_no_config(scene: fn()) { scenarios.run(main.main, autostart: false, scene) }
+
+// Elm's meters are all at the north gateway, and oak has one at each.
+pub fn with_tool(scene: fn()) {
+  with_no_config(() => {
+    write_config(
+      peer_address("reports"),
+      [("north", peer_address("north")), ("south", peer_address("south"))],
+      [("elm", "north/H1 north/M1 north/M2"), ("oak", "north/H2 south/M1")],
+      max_gap: 2,
+    )
+    scene()
   })
-
-  `
-    {
-      "report_url": "http://127.0.0.1:1/balances",
-      "max_gap_intervals": 4,
-      "attempts": 1,
-      "gateways": [GATEWAYS],
-      "feeders": [
-        {
-          "name": "elm",
-          "head": {"gateway": "north", "id": "H"},
-          "downstream": [{"gateway": "north", "id": "M"}]
-        }
-      ]
-    }
-    `.replace("GATEWAYS", entries.join(", "))
 }
+
+pub fn with_elm_alone(scene: fn()) {
+  with_elm_at(peer_address("reports"), [("north", peer_address("north"))], scene)
+}
+
+// Nothing listens here.
+pub const nowhere = "http://127.0.0.1:1"
+
+pub fn with_servers_down(scene: fn()) {
+  with_elm_at(nowhere, [("north", "{nowhere}/north")], scene)
+}
+
+// The one feeder is elm, with head H and meter M at the north gateway. Each server gets one
+// attempt.
+pub fn with_elm_at(reports: Str, gateways: [(Str, Text)], scene: fn()) {
+  with_no_config(() => {
+    write_config(reports, gateways, [("elm", "north/H north/M")], max_gap: 4)
+    add_setting(`"attempts": 1`)
+    scene()
+  })
+}
+
+// ## Runs
+
+pub const three_days = "config.json --date 2027-01-02 --through 2027-01-04"
 
 // Returns the result, and how many milliseconds the run took.
 pub fn timed_run(arguments: Str) -> (CommandResult, Int) {
@@ -89,12 +109,9 @@ pub fn timed_run(arguments: Str) -> (CommandResult, Int) {
   (run, scenarios.now() - began)
 }
 
-// The one feeder is elm, with head H and meter M at the north gateway, which gets one attempt.
-pub fn with_elm_alone(scene: fn()) {
-  text = offline_config([("north", "north", "")])
-    .replace("http://127.0.0.1:1/north", peer_address("north"))
-    .replace("http://127.0.0.1:1", peer_address("reports"))
-  scenarios.run(main.main, autostart: false, files: [("config.json", text)], scene)
+// Returns when each request since the checkpoint reached the gateway, in milliseconds.
+pub fn poll_times(since: scenarios.Checkpoint, gateway: Str) -> List<Int> {
+  since.outgoing_calls("GET").filter(poll => poll.peer == gateway).map(poll => poll.at)
 }
 
 // A run that's refused says why and exits with 2, without waiting or sending anything.
@@ -105,6 +122,7 @@ pub fn expect_refusal(arguments: Str, message: Str) {
   expect since.outgoing_calls("").is_empty() and took_ms < 100
 }
 
-pub const three_days = "config.json --date 2027-01-02 --through 2027-01-04"
-
-pub type PaceSeconds = Int where 1 <= it <= 120
+// The run got as far as its upload, which the server didn't take.
+pub fn expect_not_uploaded(run: CommandResult) {
+  expect run.exit_code == 3 and run.stdout == "" and run.stderr.contains("can't upload the report")
+}

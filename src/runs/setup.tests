@@ -1,9 +1,10 @@
 // Tests what the command line and the config accept, and how they're refused.
 import time
-import server/scenarios { Peers, checkpoint, peer_address, read_file, run_command, write_file }
+import server/scenarios { Peers, checkpoint, peer_address, run_command }
 import ./fake_servers { Servers, last_upload }
 import ./scene {
-  add_setting, add_to_feeder, edit_config, expect_refusal, offline_config, set_pace, with_tool,
+  add_setting, add_to, edit_config, expect_not_uploaded, expect_refusal, nowhere, set_pace,
+  with_elm_at, with_no_config, with_servers_down, with_tool, write_config,
 }
 
 with scenarios, Peers = Servers {}
@@ -28,16 +29,10 @@ test "a wrong command line exits with 2" {
   with_tool(() => { expect run_command(arguments).exit_code == 2 })
 }
 
-fn remove_feeders() {
-  text = read_file("config.json") else panic("the scene has a config")
-  (settings_and_gateways, _) = text.cut_text(`"feeders"`)
-  write_file("config.json", "{settings_and_gateways}\"feeders\": []\}")
-}
-
 test "a config with no feeders is refused" {
-  with_tool(() => {
-    set_pace("north", 86_400)
-    remove_feeders()
+  with_no_config(() => {
+    write_config(peer_address("reports"), [("north", peer_address("north"))], [], max_gap: 2)
+    set_pace("north", 24h)
     expect_refusal("config.json --date 2027-01-06", "the config has no feeders")
   })
 }
@@ -46,7 +41,7 @@ test "a day that hasn't begun is refused" {
   (date, time_zone) =
     each(("2072-01-06", "UTC"), ("2999-12-31", "Pacific/Kiritimati"), ("9999-12-31", "UTC"))
   with_tool(() => {
-    set_pace("north", 86_400)
+    set_pace("north", 24h)
     add_setting("\"time_zone\": \"{time_zone}\"")
     expect_refusal("config.json --date {date}", "that day hasn't begun")
   })
@@ -108,7 +103,7 @@ test "a mistake in the config is named, and exits with 2" {
 
 test "a timeout of over a day is refused by its key" {
   with_tool(() => {
-    set_pace("north", 86_400)
+    set_pace("north", 24h)
     add_setting(`"timeout_seconds": 86401`)
     expect_refusal("config.json --date 2027-01-06", "timeout_seconds")
   })
@@ -117,8 +112,8 @@ test "a timeout of over a day is refused by its key" {
 test "a line loss that isn't 0 to 100 in steps of 0.01 is refused by its key" {
   value = each("100.01", "4.355", "-0.01", "1e30", "4.3500000000000000001", `"4.35"`, "null", "[]")
   with_tool(() => {
-    set_pace("north", 86_400)
-    add_to_feeder(each("elm", "oak"), "\"line_loss_percent\": {value}")
+    set_pace("north", 24h)
+    add_to(each("elm", "oak"), "\"line_loss_percent\": {value}")
     expect_refusal("config.json --date 2027-01-06", "line_loss_percent")
   })
 }
@@ -145,8 +140,8 @@ table BadLoads | written: Str                                   | message: Str {
 test "a mistake in a feeder's loads is refused by its key" {
   mistake = each(BadLoads.all)
   with_tool(() => {
-    set_pace("north", 86_400)
-    add_to_feeder("elm", "\"unmetered\": {mistake.written}")
+    set_pace("north", 24h)
+    add_to("elm", "\"unmetered\": {mistake.written}")
     expect_refusal("config.json --date 2027-01-06", mistake.message)
   })
 }
@@ -161,14 +156,10 @@ test "a feeder's settings are accepted up to their limits" {
     `"line_loss_percent": 0.07`,
     `"unmetered": [{"wh": 0, "from": "02:00", "to": "02:15"}]`,
   )
-  with_tool(() => {
-    write_file("config.json", offline_config([("north", "north", "")]))
+  with_servers_down(() => {
     add_setting(`"time_zone": "Europe/Berlin"`)
-    add_to_feeder("elm", members)
-    run = run_command("config.json --date 2026-10-25")
-    expect run.exit_code == 3
-      and run.stdout == ""
-      and run.stderr.contains("can't upload the report")
+    add_to("elm", members)
+    expect_not_uploaded(run_command("config.json --date 2026-10-25"))
   })
 }
 
@@ -181,10 +172,9 @@ test "one gateway can't have two names" {
 }
 
 test "a query doesn't make another gateway, and a run that's refused doesn't wait" {
-  daily = `, "seconds_between_requests": 86400`
-  gateways = [("north", "g?station=1", daily), ("south", "g?station=2", daily)]
-  with_tool(() => {
-    write_file("config.json", offline_config(gateways))
+  gateways = [("north", "{nowhere}/g?station=1"), ("south", "{nowhere}/g?station=2")]
+  with_elm_at(nowhere, gateways, () => {
+    for name in ["north", "south"] { set_pace(name, 24h) }
     expect_refusal("config.json --date 2027-01-06", "two gateways")
   })
 }

@@ -1,11 +1,9 @@
 // Tests runs with --through.
-import server/scenarios {
-  CommandResult, FakeResponse, Peers, checkpoint, run_command, wait, write_file,
-}
+import server/scenarios { CommandResult, FakeResponse, Peers, checkpoint, run_command, wait }
 import ./fake_servers { Servers, uploaded_dates }
 import ./scene {
-  PaceSeconds, add_setting, expect_refusal, offline_config, poll_times, set_pace, three_days,
-  with_tool,
+  PaceSeconds, add_setting, expect_not_uploaded, expect_refusal, poll_times, set_pace, three_days,
+  with_servers_down, with_tool,
 }
 
 with scenarios, Peers = Servers {}
@@ -30,7 +28,7 @@ test "each day is uploaded, oldest first, and only the summaries are printed" {
 
 test "a day's summary is printed before the next day is fetched" {
   with_tool(() => {
-    set_pace("south", 60)
+    set_pace("south", 60s)
     run = scenarios.start_command(three_days)
     wait(90s)
     expect run.stdout() == summary_for("2027-01-02") and uploaded_dates() == ["2027-01-02"]
@@ -111,7 +109,7 @@ test "whatever a gateway does each day, the days are just as if run alone, and i
   dates: List<Text> = ["2026-10-24", "2026-10-25", "2026-10-26"]
   with_tool(() => {
     add_setting(`"attempts": 2, "time_zone": "Europe/Berlin"`)
-    set_pace("south", pace)
+    set_pace("south", 1s * pace)
     for at, date in dates {
       if moods[at].reply(date) is some(reply) { Peers.script("south", date, reply) }
     }
@@ -157,12 +155,11 @@ test "a run may have 1 to 31 days, by the calendar, and its options in either or
     ("--date 2026-10-01 --through 2026-10-31", "Europe/Berlin", "2026-10-01"),
     ("--through 2027-01-06 --date 2026-12-07", "UTC", "2026-12-07"),
   )
-  with_tool(() => {
-    pace = `, "seconds_between_requests": 0.01`
-    write_file("config.json", offline_config([("north", "north", pace)]))
+  with_servers_down(() => {
+    set_pace("north", 10ms)
     add_setting("\"time_zone\": \"{time_zone}\"")
     run = run_command("config.json {dates}")
-    expect run.exit_code == 3 and run.stdout == ""
+    expect_not_uploaded(run)
     expect run.stderr.ends_with(" (stopped at {first})\n")
   })
 }
@@ -179,7 +176,7 @@ table BadRange | dates: Str                               | message: Str {
 test "a wrong --through is refused by name" {
   range = each(BadRange.all)
   with_tool(() => {
-    set_pace("north", 86_400)
+    set_pace("north", 24h)
     add_setting(`"time_zone": "Europe/Berlin"`)
     expect_refusal("config.json {range.dates}", range.message)
   })

@@ -1,9 +1,7 @@
 // Tests runs in which a server is slow or doesn't answer.
-import server/scenarios {
-  Behavior, Peers, checkpoint, run_command, set_peer, set_peer_behavior, write_file,
-}
+import server/scenarios { Behavior, Peers, checkpoint, run_command, set_peer, set_peer_behavior }
 import ./fake_servers { Servers, elm_loss, last_upload, oak_loss }
-import ./scene { add_setting, offline_config, with_tool }
+import ./scene { add_setting, expect_not_uploaded, poll_times, with_elm_at, with_tool }
 
 with scenarios, Peers = Servers {}
 
@@ -14,7 +12,7 @@ test "a gateway that doesn't answer is retried and named, and its meters show no
     since = checkpoint()
     run = run_command("config.json")
     expect run.exit_code == 1 and run.stdout.contains("gateway south: unreachable (")
-    expect since.outgoing_calls("GET").count(call => call.peer == "south") == 3
+    expect poll_times(since, "south").size == 3
     expect last_upload().decoded().gateways.map(gateway => (gateway.name, gateway.status))
       == [("north", :fetched), ("south", :unreachable)]
     expect last_upload().loss_rows() == [elm_loss]
@@ -28,11 +26,11 @@ test "an https server that refuses the connection is named for that, whatever th
     ("0.5", "--date 2027-01-06", "connection refused"),
     ("25", "--date 2027-01-02 --through 2027-01-06", "(stopped at 2027-01-02)"),
   )
-  with_tool(() => {
-    write_file("config.json", offline_config([("north", "north", "")]).replace("http:", "https:"))
+  with_elm_at("https://127.0.0.1:1", [("north", "https://127.0.0.1:1/north")], () => {
     add_setting("\"timeout_seconds\": {timeout}")
     run = run_command("config.json {dates}")
-    expect run.exit_code == 3 and run.stdout == "" and run.stderr.contains(message)
+    expect_not_uploaded(run)
+    expect run.stderr.contains(message)
   })
 }
 

@@ -1,16 +1,15 @@
 // Tests the upload's retries, keys and exit codes.
 import tasks
 import server/scenarios { Peers, checkpoint, run_command, set_peer, wait }
-import ./fake_servers { Servers, elm_loss, oak_loss }
-import ./scene { add_setting, with_tool }
+import ./fake_servers { Servers, elm_loss, oak_loss, uploaded_dates }
+import ./scene { add_setting, expect_not_uploaded, with_tool }
 
 with scenarios, Peers = Servers {}
 
 test "an upload that's refused exits with 3" {
   with_tool(() => {
     set_peer("reports", each(:status(400), :down))
-    run = run_command("config.json")
-    expect run.exit_code == 3 and run.stdout == "" and run.stderr.contains("can't upload")
+    expect_not_uploaded(run_command("config.json"))
   })
 }
 
@@ -46,8 +45,7 @@ test "the server keeps each night's report" {
       wait(24h)
     }
 
-    expect Peers.uploads.values().map(upload => upload.date)
-      == ["2027-02-28", "2027-03-01", "2027-03-02"]
+    expect uploaded_dates() == ["2027-02-28", "2027-03-01", "2027-03-02"]
   })
 }
 
