@@ -19,6 +19,13 @@ pub fn Servers.script(edit self, peer: Text, date: Text, reply: FakeResponse) {
   @scripted[(peer, date)] = reply
 }
 
+pub fn Servers.behave(edit self, gateway: Text, date: Text, conduct: Conduct) {
+  match conduct.reply(date) {
+    some(reply) => @script(gateway, date, reply)
+    none => _ = @scripted.swap_remove((gateway, date))
+  }
+}
+
 pub data Upload { date: Text, report: Text, intervals: Text }
 
 pub Servers is Peers {
@@ -93,3 +100,46 @@ pub fn Upload.loss_rows(self) -> List<Text> {
 
 pub const elm_loss = "elm,2027-02-28T12:00:00.000Z,loss,150,100,50,0,0,0,50"
 pub const oak_loss = "oak,2027-02-28T13:00:00.000Z,loss,207,200,7,0,0,0,7"
+
+// ## What a gateway may do
+
+// What a gateway does whenever it's asked for one day's file.
+pub type Conduct =
+  | as_usual
+  | answers(status: Status, retry_after: RestSeconds?)  // Its file has only a header.
+  | away_for_hours
+  | dropping
+  | silent
+  | garbled
+  | sparse(wh: i32)
+
+pub table Status | code: Int {
+  ok             | 200
+  moved          | 301
+  gone           | 404
+  busy           | 429
+  failing        | 500
+  unavailable    | 503
+}
+
+pub type RestSeconds = Int where 0 <= it <= 600
+
+fn Conduct.reply(self, date: Str) -> FakeResponse? {
+  match self {
+    :as_usual => none
+    :answers(status, retry_after) => {
+      var reply = FakeResponse { status: status.code, body: "meter,start,wh\n" }
+      if retry_after is some(seconds) { reply.headers.push(("retry-after", "{seconds}")) }
+      reply
+    }
+    :away_for_hours => FakeResponse { status: 503, headers: [("retry-after", "36000")] }
+    :dropping => FakeResponse { status: 0 }
+    :silent => FakeResponse { delay_ms: 40_000 }
+    :garbled => FakeResponse { body: "<html>" }
+    // In Berlin these two readings are next to midnight, so they'd close a gap if another day could
+    // see them.
+    :sparse(wh) => FakeResponse {
+      body: "meter,start,wh\nM1,{date}T00:00:00+01:00,{wh}\nM1,{date}T23:30:00+01:00,{wh}\n",
+    }
+  }
+}

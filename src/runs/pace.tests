@@ -1,6 +1,6 @@
 // Tests that no gateway is polled faster than it tolerates, within a run or from one to the next.
 import server/scenarios { Peers, checkpoint, run_command, set_peer }
-import ./fake_servers { Servers }
+import ./fake_servers { Conduct, Servers }
 import ./scene {
   PaceSeconds, add_setting, expect_not_uploaded, nowhere, poll_times, set_pace, timed_run,
   with_elm_at, with_servers_down, with_tool,
@@ -32,16 +32,7 @@ test "a run that follows a failed upload at once doesn't poll a gateway too soon
   })
 }
 
-data DrawnRun { south: Trouble, is_upload_refused: Bool }
-type Trouble = fine | busy | gone | dropping | silent
-
-table response_in(trouble: Trouble) -> scenarios.PeerResponse {
-  :fine     => :ok
-  :busy     => :status(503)
-  :gone     => :status(404)
-  :dropping => :drop
-  :silent   => :stall
-}
+data DrawnRun { south: Conduct, is_upload_refused: Bool }
 
 test "however runs end, and though each starts as the last one ends, every pace is kept" (
   runs: [DrawnRun; 3],
@@ -54,7 +45,7 @@ test "however runs end, and though each starts as the last one ends, every pace 
     set_pace("south", 1s * south_pace)
     since = checkpoint()
     for run in runs {
-      set_peer("south", response_in(run.south))
+      Peers.behave("south", "2027-02-28", run.south)
       set_peer("reports", if run.is_upload_refused { :status(400) } else { :ok })
       _ = run_command("config.json")
     }

@@ -2,7 +2,7 @@
 import server/scenarios {
   Behavior, FakeResponse, Peers, checkpoint, run_command, set_peer_behavior,
 }
-import ./fake_servers { Servers, uploaded_dates }
+import ./fake_servers { RestSeconds, Servers, Status, uploaded_dates }
 import ./scene {
   PaceSeconds, add_setting, poll_times, set_pace, three_days, timed_run, with_elm_alone, with_tool,
 }
@@ -54,23 +54,10 @@ test "a gateway that isn't asked has the previous day's problem, even if that wa
   })
 }
 
-table Status | code: Int {
-  ok         | 200
-  moved      | 301
-  gone       | 404
-  busy       | 429
-  failing    | 500
-  away       | 503
-}
-
-type RestSeconds = Int where 0 <= it <= 600
 type FewAttempts = Int where 1 <= it <= 3
 
-// What a gateway says whenever it's asked for one day's file.
-data Answer { status: Status, rest: RestSeconds? }
-
 test "whatever a gateway answers, it's asked as soon as its Retry-After allows, and no sooner" (
-  answers: [Answer; 3],
+  answers: [(Status, RestSeconds?); 3],
   attempts: FewAttempts,
   pace: PaceSeconds,
 ) {
@@ -78,10 +65,8 @@ test "whatever a gateway answers, it's asked as soon as its Retry-After allows, 
   with_tool(() => {
     add_setting("\"attempts\": {attempts}")
     set_pace("south", 1s * pace)
-    for at, answer in answers {
-      var reply = FakeResponse { status: answer.status.code, body: "meter,start,wh\n" }
-      if answer.rest is some(rest) { reply.headers.push(("retry-after", "{rest}")) }
-      Peers.script("south", dates[at], reply)
+    for day, (status, retry_after) in answers {
+      Peers.behave("south", dates[day], :answers(status, retry_after))
     }
 
     since = checkpoint()
@@ -92,14 +77,14 @@ test "whatever a gateway answers, it's asked as soon as its Retry-After allows, 
     (north, posts) = (poll_times(since, "north"), since.outgoing_calls("POST"))
     south = Peers.uploads.values().map(upload => upload.decoded().gateways[1])
     all_attempts_ms = (30 + 60 + 2 * pace) * attempts * 1000
-    for day, answer in answers {
+    for day, (status, retry_after) in answers {
       polls = poll_times(since, "south").filter(at => began < at <= posts[day].at)
       expect north[day] - began < 1100
       if polls.first() is some(first) {
         expect free_at - began < all_attempts_ms + 100
         expect first < max(free_at, began + pace * 1000) + 100
-        expect (south[day].status is :fetched) == (answer.status is :ok)
-        if answer.status is :busy | :failing | :away and (answer.rest else 0) <= 60 {
+        expect (south[day].status is :fetched) == (status is :ok)
+        if status is :busy | :failing | :unavailable and (retry_after else 0) <= 60 {
           expect polls.size == attempts
         }
       } else {
@@ -109,7 +94,7 @@ test "whatever a gateway answers, it's asked as soon as its Retry-After allows, 
 
       for at in polls {
         expect at >= free_at
-        free_at = at + (answer.rest else 0) * 1000
+        free_at = at + (retry_after else 0) * 1000
       }
 
       began = posts[day].at

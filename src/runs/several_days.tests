@@ -1,6 +1,6 @@
 // Tests runs with --through.
 import server/scenarios { CommandResult, FakeResponse, Peers, checkpoint, run_command, wait }
-import ./fake_servers { Servers, uploaded_dates }
+import ./fake_servers { Conduct, Servers, uploaded_dates }
 import ./scene {
   PaceSeconds, add_setting, expect_not_uploaded, expect_refusal, poll_times, set_pace, three_days,
   with_servers_down, with_tool,
@@ -39,7 +39,7 @@ test "a day's summary is printed before the next day is fetched" {
 test "a gateway that's unreachable or unreadable on any one day makes the exit code 1" {
   date = each("2027-01-02", "2027-01-03", "2027-01-04")
   with_tool(() => {
-    Peers.script("south", date, each(FakeResponse { status: 404 }, FakeResponse { body: "<html>" }))
+    Peers.behave("south", date, each(:answers(:gone, none), :garbled))
     run = run_command(three_days)
     expect run.exit_code == 1 and run.stdout.count("gateway south: un") == 1
     expect uploaded_dates() == ["2027-01-02", "2027-01-03", "2027-01-04"]
@@ -49,7 +49,7 @@ test "a gateway that's unreachable or unreadable on any one day makes the exit c
 test "a failed upload stops the run, and the day that it names is the one to start again from" {
   (status, exit_code) = each((400, 3), (500, 4))
   with_tool(() => {
-    Peers.script("south", "2027-01-02", FakeResponse { status: 404 })
+    Peers.behave("south", "2027-01-02", :answers(:gone, none))
     Peers.script("reports", "2027-01-03", FakeResponse { status })
     since = checkpoint()
     run = run_command(three_days)
@@ -64,13 +64,13 @@ test "a failed upload stops the run, and the day that it names is the one to sta
 
 test "a gateway that was unreachable for one day has all of its attempts again for the next" {
   failure = each(
-    FakeResponse { status: 0 },
-    FakeResponse { status: 500 },
-    FakeResponse { status: 429, headers: [("retry-after", "360")] },
-    FakeResponse { status: 503, headers: [("retry-after", "360")] },
+    Conduct.dropping,
+    :answers(:failing, none),
+    :answers(:busy, 360),
+    :answers(:unavailable, 360),
   )
   with_tool(() => {
-    Peers.script("south", "2027-01-02", failure)
+    Peers.behave("south", "2027-01-02", failure)
     Peers.script("south", "2027-01-03", FakeResponse { status: 502 })
     since = checkpoint()
     expect run_command(three_days).exit_code == 1
@@ -82,37 +82,18 @@ test "a gateway that was unreachable for one day has all of its attempts again f
   })
 }
 
-// What a gateway does whenever it's asked for one day's file.
-type Mood = as_usual | gone | dropping | failing | silent | busy | away | garbled | sparse(wh: i32)
-
-fn Mood.reply(self, date: Str) -> FakeResponse? {
-  match self {
-    :as_usual => none
-    :gone => FakeResponse { status: 404 }
-    :dropping => FakeResponse { status: 0 }
-    :failing => FakeResponse { status: 500 }
-    :silent => FakeResponse { delay_ms: 40_000 }
-    :busy => FakeResponse { status: 429, headers: [("retry-after", "100")] }
-    :away => FakeResponse { status: 503, headers: [("retry-after", "36000")] }
-    :garbled => FakeResponse { body: "<html>" }
-    // These two readings are next to midnight, so they'd close a gap if another day could see them.
-    :sparse(wh) => FakeResponse {
-      body: "meter,start,wh\nM1,{date}T00:00:00+01:00,{wh}\nM1,{date}T23:30:00+01:00,{wh}\n",
-    }
-  }
-}
+// Its Retry-After is either always waited out or never. retry_after.tests draws those in between.
+type ClearConduct = Conduct where not (it is :answers(_, some(seconds)) and seconds > 180)
 
 test "whatever a gateway does each day, the days are just as if run alone, and its pace is kept" (
-  moods: [Mood; 3],
+  conducts: [ClearConduct; 3],
   pace: PaceSeconds,
 ) {
   dates: List<Text> = ["2026-10-24", "2026-10-25", "2026-10-26"]
   with_tool(() => {
     add_setting(`"attempts": 2, "time_zone": "Europe/Berlin"`)
     set_pace("south", 1s * pace)
-    for at, date in dates {
-      if moods[at].reply(date) is some(reply) { Peers.script("south", date, reply) }
-    }
+    for at, date in dates { Peers.behave("south", date, conducts[at]) }
 
     since = checkpoint()
     together = run_command("config.json --date 2026-10-24 --through 2026-10-26")
@@ -120,10 +101,8 @@ test "whatever a gateway does each day, the days are just as if run alone, and i
     for at in 1..polls.size { expect polls[at] - polls[at - 1] >= pace * 1000 }
 
     // A gateway that's away for hours isn't asked again, and the later days say what it said then.
-    skipped = dates[(moods.find(:away) else dates.size - 1) + 1..]
-    for date in skipped {
-      if Mood.away.reply(date) is some(reply) { Peers.script("south", date, reply) }
-    }
+    skipped = dates[(conducts.find(:away_for_hours) else dates.size - 1) + 1..]
+    for date in skipped { Peers.behave("south", date, :away_for_hours) }
 
     alone = dates.map(date => run_command("config.json --date {date}"))
     expect uploaded_dates() == dates + dates and Peers.uploads.values() == uploads + uploads
