@@ -23,10 +23,14 @@ test "the day is yesterday in the config's time zone, unless a date is given" {
   })
 }
 
-test "a wrong command line exits with 2" {
-  arguments =
-    each("", "absent.json", "config.json --date 2027-02-30", "config.json --date 9999-12-31")
-  with_tool(() => { expect run_command(arguments).exit_code == 2 })
+test "a wrong command line is refused" {
+  (arguments, message) = each(
+    ("", "too few arguments for CONFIG"),
+    ("absent.json", "no such file"),
+    ("config.json --date 2027-02-30", "--date must be a date"),
+    ("config.json --date 9999-12-31", "that day hasn't begun"),
+  )
+  with_tool(() => expect_refusal(arguments, message))
 }
 
 test "a config with no feeders is refused" {
@@ -78,8 +82,8 @@ table ConfigMistake | from: Str                          | to: Str              
   threshold         | `: 2,`                             | `: 2, "loss_threshold_wh": -1,`  | "loss_threshold_wh"
   attempts          | `: 2,`                             | `: 2, "attempts": 0,`            | "attempts"
   timeout           | `: 2,`                             | `: 2, "timeout_seconds": 0,`     | "must be above 0"
-  long_timeout      | `: 2,`                             | `: 2, "timeout_seconds": 86401,` | "at most a day"
-  zone              | `: 2,`                             | `: 2, "time_zone": "Mars",`      | "no time zone called Mars"
+  long_timeout      | `: 2,`                             | `: 2, "timeout_seconds": 86401,` | "timeout_seconds: must be above 0, and at most a day"
+  zone              | `: 2,`                             | `: 2, "time_zone": "Mars",`      | "there's no time zone called Mars"
   report_url        | `_url": "http`                     | `_url": "ftp`                    | "report_url is a bad url"
   gateway_url       | `"url": "http`                     | `"url": "ftp`                    | "gateway north has a bad url"
   same_gateway      | `"name": "south"`                  | `"name": "north"`                | "two gateways are called north"
@@ -88,24 +92,16 @@ table ConfigMistake | from: Str                          | to: Str              
   head_below        | `"M2"`                             | `"H1"`                           | "feeder elm has meter H1 twice"
   spaced_id         | `"M2"`                             | `"M2 "`                          | "spaces around it"
   blank_id          | `"M2"`                             | `""`                             | "can't be blank"
-  no_gateway        | `"name": "south"`                  | `"name": "west"`                 | "oak uses south, which isn't"
+  no_gateway        | `"name": "south"`                  | `"name": "west"`                 | "feeder oak uses south, which isn't a gateway"
   no_meters         | `{"gateway": "south", "id": "M1"}` | ""                               | "needs at least one meter"
 }
 
-test "a mistake in the config is named, and exits with 2" {
+test "a mistake in the config is refused by name" {
   mistake = each(ConfigMistake.all)
   with_tool(() => {
-    edit_config(mistake.from, mistake.to)
-    run = run_command("config.json")
-    expect run.exit_code == 2 and run.stderr.contains(mistake.message)
-  })
-}
-
-test "a timeout of over a day is refused by its key" {
-  with_tool(() => {
     set_pace("north", 24h)
-    add_setting(`"timeout_seconds": 86401`)
-    expect_refusal("config.json --date 2027-01-06", "timeout_seconds")
+    edit_config(mistake.from, mistake.to)
+    expect_refusal(each("config.json", "config.json --date 2027-01-06"), mistake.message)
   })
 }
 
@@ -163,11 +159,21 @@ test "a feeder's settings are accepted up to their limits" {
   })
 }
 
+test "the gap limit may be from 0 to 96, and a meter may be on two feeders" {
+  (max_gap, arguments) = each((0, "config.json"), (96, "config.json --date 2027-01-06"))
+  feeders: [(Str, Str)] = [("elm", "north/H north/B north/M1"), ("branch", "north/B north/M2")]
+  with_no_config(() => {
+    write_config(nowhere, [("north", "{nowhere}/north")], feeders, max_gap)
+    add_setting(`"attempts": 1`)
+    set_pace("north", 10ms)
+    expect_not_uploaded(run_command(arguments))
+  })
+}
+
 test "one gateway can't have two names" {
   with_tool(() => {
     edit_config(peer_address("south"), "{peer_address("north")}/")
-    run = run_command("config.json")
-    expect run.exit_code == 2 and run.stderr.contains("two gateways are at")
+    expect_refusal("config.json", "two gateways are at")
   })
 }
 
