@@ -4,21 +4,16 @@
 # reporting server and two gateways, of which one asks for a wait of a second on every fifth day,
 # and of hours on the last two.
 import datetime
-import email
-import http.server
-import json
-import os
-import subprocess
-import threading
 import time
 import urllib.parse
+
+import harness
 
 FEEDERS, METERS = 10, 20
 DATES = [f"2026-10-{day:02}" for day in range(1, 32)]
 INTERVAL = datetime.timedelta(minutes=15)
 RETRY_AFTER = {5: 1, 10: 1, 15: 1, 20: 1, 25: 1, 30: 36000, 31: 36000}
 polls_of_busy = {}
-uploads = []
 
 
 def meter_file(start, end):
@@ -33,7 +28,7 @@ def meter_file(start, end):
     return "".join(rows).encode()
 
 
-class Servers(http.server.BaseHTTPRequestHandler):
+class Gateways(harness.Handler):
     protocol_version = "HTTP/1.1"
 
     def handle(self):
@@ -52,65 +47,35 @@ class Servers(http.server.BaseHTTPRequestHandler):
         if is_busy:
             polls_of_busy[day] = time.monotonic()
         if is_busy and day in RETRY_AFTER:
-            self.reply(429, retry_after=RETRY_AFTER[day])
+            self.reply(429, headers={"Retry-After": RETRY_AFTER[day], "Content-Length": 0})
         else:
             self.reply(200, meter_file(start, end))
 
-    def do_POST(self):
-        body = self.rfile.read(int(self.headers["Content-Length"]))
-        header = f"Content-Type: {self.headers['Content-Type']}\r\n\r\n".encode()
-        parts = email.message_from_bytes(header + body).get_payload()
-        uploads.append([part.get_payload(decode=True).decode() for part in parts])
-        self.reply(201)
 
-    def reply(self, status, body=b"", retry_after=None):
-        self.send_response(status)
-        if retry_after:
-            self.send_header("Retry-After", str(retry_after))
-        self.send_header("Content-Length", str(len(body)))
-        self.end_headers()
-        self.wfile.write(body)
+server = harness.Server(Gateways)
+harness.write_config(
+    "config.json",
+    reports=server,
+    gateways={"calm": server, "busy": server},
+    pace=0.01,
+    feeders=[
+        harness.feeder(
+            f"F{f}", ["calm", "busy"][f % 2], f"H{f}", [f"M{f}-{m}" for m in range(METERS)]
+        )
+        for f in range(FEEDERS)
+    ],
+    time_zone="Europe/Berlin",
+    attempts=1,
+)
 
-    def log_message(self, *_):
-        pass
-
-
-def feeder(f):
-    gateway = ["calm", "busy"][f % 2]
-    meters = [{"gateway": gateway, "id": f"M{f}-{m}"} for m in range(METERS)]
-    return {"name": f"F{f}", "head": {"gateway": gateway, "id": f"H{f}"}, "downstream": meters}
-
-
-def run(*options):
-    command = [os.environ["PROGRAM"], "config.json", *options]
-    return subprocess.run(command, stdout=subprocess.PIPE, text=True, timeout=300)
-
-
-server = http.server.ThreadingHTTPServer(("127.0.0.1", int(os.environ["PORT"])), Servers)
-threading.Thread(target=server.serve_forever, daemon=True).start()
-url = f"http://127.0.0.1:{server.server_port}"
-
-with open("config.json", "w") as config:
-    json.dump({
-        "report_url": f"{url}/balances",
-        "time_zone": "Europe/Berlin",
-        "max_gap_intervals": 4,
-        "attempts": 1,
-        "gateways": [
-            {"name": name, "url": f"{url}/{name}", "seconds_between_requests": 0.01}
-            for name in ["calm", "busy"]
-        ],
-        "feeders": [feeder(f) for f in range(FEEDERS)],
-    }, config)
-
-together = run("--date", DATES[0], "--through", DATES[-1])
+together = harness.run("config.json", "--date", DATES[0], "--through", DATES[-1])
 assert together.returncode == 1, together
-assert [date for date, _, _ in uploads] == DATES
+assert [upload["date"] for upload in server.uploads] == DATES
 assert list(polls_of_busy) == list(range(1, 31)), polls_of_busy
 for day in range(1, 30):
     assert polls_of_busy[day + 1] - polls_of_busy[day] >= RETRY_AFTER.get(day, 0), day
 
-alone = [run("--date", date) for date in DATES]
+alone = [harness.run("config.json", "--date", date) for date in DATES]
 assert [each.returncode for each in alone] == [int(day in RETRY_AFTER) for day in range(1, 32)]
 assert together.stdout == "".join(each.stdout for each in alone)
-assert uploads[:len(DATES)] == uploads[len(DATES):]
+assert server.uploads[:len(DATES)] == server.uploads[len(DATES):]

@@ -4,14 +4,12 @@
 # reading, one whose file is over the size limit, and one that is out of service.
 import csv
 import datetime
-import email
-import http.server
 import io
 import json
-import os
-import subprocess
-import threading
 import time
+
+import harness
+from harness import feeder
 
 FEEDERS, METERS = 120, 499
 LAMP, LAMPS = {"wh": 2**63 - 1, "from": "18:00", "to": "06:00"}, 10_000
@@ -37,82 +35,50 @@ BIG_FILE = big_file()
 CUT_FILE = f"meter,start,wh\nH,{STARTS[0]},1200\nM,{STARTS[0]},12".encode()
 polls_of_cut = []
 polls_of_dead = []
-uploads = []
 
 
-class Servers(http.server.BaseHTTPRequestHandler):
+class Gateways(harness.Handler):
     def do_GET(self):
         gateway = self.path.split("/")[1]
         if gateway == "big":
-            self.reply(200, BIG_FILE, length=len(BIG_FILE))
+            self.reply(200, BIG_FILE)
         elif gateway == "cut":
             polls_of_cut.append(time.monotonic())
-            self.reply(200, CUT_FILE, length=None)
+            self.reply(200, CUT_FILE, headers={})
         elif gateway == "huge":
-            self.reply(200, b"", length=(256 << 20) + 1)
+            self.reply(200, headers={"Content-Length": (256 << 20) + 1})
         else:
             polls_of_dead.append(time.monotonic())
-            self.reply(503, b"", length=0)
-
-    def do_POST(self):
-        body = self.rfile.read(int(self.headers["Content-Length"]))
-        header = f"Content-Type: {self.headers['Content-Type']}\r\n\r\n".encode()
-        uploads.append({
-            part.get_param("name", header="content-disposition"): part.get_payload(decode=True).decode()
-            for part in email.message_from_bytes(header + body).get_payload()
-        })
-        self.reply(201, b"", length=0)
-
-    def reply(self, status, body, length):
-        self.send_response(status)
-        if length is not None:
-            self.send_header("Content-Length", str(length))
-        self.end_headers()
-        self.wfile.write(body)
-
-    def log_message(self, *_):
-        pass
+            self.reply(503)
 
 
-def feeder(name, gateway, head, downstream, **settings):
-    meters = [{"gateway": gateway, "id": id} for id in [head, *downstream]]
-    return {"name": name, "head": meters[0], "downstream": meters[1:], **settings}
-
-
-server = http.server.ThreadingHTTPServer(("127.0.0.1", int(os.environ["PORT"])), Servers)
-threading.Thread(target=server.serve_forever, daemon=True).start()
-url = f"http://127.0.0.1:{server.server_port}"
-
-with open("config.json", "w") as config:
-    json.dump({
-        "report_url": f"{url}/balances",
-        "max_gap_intervals": 4,
-        "attempts": 2,
-        "gateways": [
-            {"name": name, "url": f"{url}/{name}", "seconds_between_requests": 3}
-            for name in ["big", "cut", "huge", "dead"]
-        ],
-        "feeders": [feeder("cut", "cut", "H", ["M"])] + [
+server = harness.Server(Gateways)
+harness.write_config(
+    "config.json",
+    reports=server,
+    gateways=dict.fromkeys(["big", "cut", "huge", "dead"], server),
+    pace=3,
+    feeders=[
+        feeder("cut", "cut", "H", ["M"]),
+        *(
             feeder(f"F{f}", "big", f"H{f}", [f"M{f}-{m}" for m in range(METERS)])
             for f in range(FEEDERS)
-        ] + [
-            feeder("lit", "big", "H0", ["M0-1"], line_loss_percent=100, unmetered=[LAMP] * LAMPS),
-            feeder("mute", "big", "H0", [f"X{m}" for m in range(METERS)]),
-        ],
-    }, config)
+        ),
+        feeder("lit", "big", "H0", ["M0-1"], line_loss_percent=100, unmetered=[LAMP] * LAMPS),
+        feeder("mute", "big", "H0", [f"X{m}" for m in range(METERS)]),
+    ],
+    attempts=2,
+)
 
 began = time.monotonic()
-run = subprocess.run(
-    [os.environ["PROGRAM"], "config.json", "--date", "2027-01-06"],
-    stdout=subprocess.PIPE, text=True, timeout=300,
-)
+run = harness.run("config.json", "--date", "2027-01-06")
 assert run.returncode == 1, run
 assert "gateway dead: unreachable (it answered with status 503)" in run.stdout, run.stdout
 assert "gateway cut: unreachable (its file was cut off)" in run.stdout, run.stdout
 for polls in polls_of_cut, polls_of_dead:
     assert len(polls) == 2 and polls[0] - began >= 3 and polls[1] - polls[0] >= 3, polls
 
-[upload] = uploads
+[upload] = server.uploads
 assert upload["date"] == "2027-01-06"
 
 report = json.loads(upload["report"])
