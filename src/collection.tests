@@ -1,20 +1,14 @@
-import ./helpers { download_of, gateway_named, sample_day }
-
-fn collect(north: Download, south: Download) -> Collection {
-  asked = [gateway_named("north"), gateway_named("south")]
-  Collection.of(asked, [north, south], Window { day: sample_day(), margin: 0 })
-}
+import ./helpers { collect, download_of, row, sample_day }
 
 test "two gateways may use the same id for different meters" {
-  collection =
-    collect(download_of(["M1,2027-01-06T00:00:00Z,5"]), download_of(["M1,2027-01-06T00:15:00Z,7"]))
+  collection = collect([download_of([row("M1", 0, "5")]), download_of([row("M1", 1, "7")])])
   expect collection.readings_of(Meter { gateway: "north", id: "M1" }) == Map.of_pairs([(0, 5)])
   expect collection.readings_of(Meter { gateway: "south", id: "M1" }) == Map.of_pairs([(1, 7)])
   expect collection.readings_of(Meter { gateway: "south", id: "M2" }).is_empty()
 }
 
 test "a gateway with no file, or one that isn't meter readings, is named with the reason" {
-  collection = collect(:unreachable("timed out"), :file(copy "<html>".bytes))
+  collection = collect([:unreachable("timed out"), :file(copy "<html>".bytes)])
   expect collection.gateways == [
     GatewayReport { name: "north", status: :unreachable, problem: "timed out" },
     GatewayReport {
@@ -27,8 +21,7 @@ test "a gateway with no file, or one that isn't meter readings, is named with th
 }
 
 test "rejected rows are counted, and the first is explained" {
-  collection =
-    collect(download_of([]), download_of(["M1,noon,5", "M1", "M2,2027-01-06T00:00:00Z,5"]))
+  collection = collect([download_of([]), download_of(["M1,noon,5", "M1", row("M2", 0, "5")])])
   expect collection.gateways == [
     GatewayReport { name: "north", status: :fetched },
     GatewayReport {
@@ -53,8 +46,7 @@ table NextRow | text: Str                   | status: GatewayStatus {
 test "a file with a rejected row is fetched only if a listed meter is left with a reading" {
   next = each(NextRow.all)
   download = download_of(["M1,2027-01-06T00:00:00Z,5.0", next.text])
-  collection =
-    Collection.of([gateway_named("north")], [download], Window { day: sample_day(), margin: 1 })
+  collection = collect([download], margin: 1)
   problem = "line 2: wh isn't a whole number that fits in 64 bits"
   expect collection.gateways
     == [GatewayReport { name: "north", status: next.status, rejected_rows: 1, problem }]
@@ -94,14 +86,14 @@ fn Change.apply(self, first: [Text]) -> List<Text> {
 
 // Its one row says that M1 used 5 Wh in the interval `at`, and has 230 in any other column.
 fn DrawnTable.text(self, columns: [Text], at: Int) -> Text {
-  row = columns.map(column => match column {
+  cells = columns.map(column => match column {
     "meter" => "M1"
     "start" => "{sample_day().start_of(at)}"
     "wh" => "5"
     else => "230"
   })
 
-  "{if @has_mark { "\u{feff}" } else { "" }}{@line(columns)}{@line(row)}"
+  "{if @has_mark { "\u{feff}" } else { "" }}{@line(columns)}{@line(cells)}"
 }
 
 fn DrawnTable.line(self, cells: [Text]) -> Text {
@@ -123,7 +115,7 @@ test "a file's tables are all read if they have the same columns, and otherwise 
     readings[(at + 1) % 96] = 5
   }
 
-  collection = collect(:file(text.into_bytes()), download_of([]))
+  collection = collect([:file(text.into_bytes()), download_of([])])
   kept = collection.readings_of(Meter { gateway: "north", id: "M1" })
   if later.find_where(each => each.change.apply(columns) != columns) is some(at) {
     problem = "line {2 * at + 3}: a second header differs from the first"

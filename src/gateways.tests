@@ -4,18 +4,13 @@ import client
 import fake_net
 import test_peers { Server, Step, response_steps, send, with_peers }
 import tls { Tls }
-import web
 import ./collection { GatewayReport }
-import ./helpers { Seconds, SlowTls, sample_day }
+import ./helpers { Seconds, SlowTls, gateway_at, sample_day }
 
 with fake_net, Http = client.new_pool(quiet: true)
 
 data Heard { port: Int, at_ms: Int, request: Text }
 data Outcome { downloads: List<Download>, heard: List<Heard> }
-
-fn gateway_at(url: Url, time_between_requests: config.Wait = 1s) -> Gateway {
-  Gateway { name: Str(url), site: web.site(url), time_between_requests, meter_ids: Set() }
-}
 
 // Ports 80 and 81 accept connections. `answer` gets the port, and how many requests it has had.
 fn play(gateways: [Gateway], answer: fn(Int, Int) -> List<Step>) -> Outcome {

@@ -1,6 +1,5 @@
-import ./day { Window }
 import ./expected { LineLoss, Load, Percent, QuarterHour }
-import ./helpers { download_of, gateway_named, sample_day }
+import ./helpers { documents_of, download_of, sample_day }
 
 // `series` has the head's readings and then each downstream meter's, from the interval `first` on.
 fn documents_for(
@@ -10,16 +9,13 @@ fn documents_for(
   percent: Percent = 0,
   unmetered: [Load] = [],
 ) -> Documents {
-  day = sample_day()
   var rows = List<Text>()
   for number, readings in series {
     for at, reading in readings {
-      if reading is some(wh) { rows.push("M{number},{day.start_of(first + at)},{wh}") }
+      if reading is some(wh) { rows.push(helpers.row("M{number}", first + at, "{wh}")) }
     }
   }
 
-  window = Window { day, margin: u8(rules.max_gap) }
-  collected = Collection.of([gateway_named("north")], [download_of([rows.join("\n")])], window)
   meters = List.filled_by(series.size, number => Meter { gateway: "north", id: "M{number}" })
   feeder = Feeder {
     name: "elm",
@@ -29,7 +25,7 @@ fn documents_for(
     unmetered: copy unmetered,
   }
 
-  write([feeder], collected, day, rules)
+  documents_of([feeder], [download_of(rows)], rules)
 }
 
 test "the report and the CSV of a day with each kind of interval" {
@@ -91,15 +87,14 @@ test "a line loss, a load at night and a load that's always on are each allowed 
 
 // Feeder n is called Fn. Its head has the nth series from midnight on, and its one meter reads 0.
 fn report_for(heads: [List<Int?>], unmetered_wh: [Int]) -> Report {
-  day = sample_day()
-  var rows = List<Text>(), feeders = List<Feeder>(), meter_ids = Set<Text>.of(["M"])
+  var rows = List<Text>(), feeders = List<Feeder>(), meter_ids: List<Text> = ["M"]
   for n, readings in heads {
     for at, reading in readings {
-      rows.push("M,{day.start_of(at)},0")
-      if reading is some(wh) { rows.push("H{n},{day.start_of(at)},{wh}") }
+      rows.push(helpers.row("M", at, "0"))
+      if reading is some(wh) { rows.push(helpers.row("H{n}", at, "{wh}")) }
     }
 
-    meter_ids.add("H{n}")
+    meter_ids.push("H{n}")
     feeders.push(Feeder {
       name: "F{n}",
       head: Meter { gateway: "north", id: "H{n}" },
@@ -108,9 +103,8 @@ fn report_for(heads: [List<Int?>], unmetered_wh: [Int]) -> Report {
     })
   }
 
-  gateway = config.Gateway { ..gateway_named("north"), meter_ids }
-  collected = Collection.of([gateway], [download_of([rows.join("\n")])], Window { day, margin: 1 })
-  write(feeders, collected, day, Rules { max_gap: 1, loss_threshold_wh: 0 }).report
+  rules = Rules { max_gap: 1, loss_threshold_wh: 0 }
+  documents_of(feeders, [download_of(rows)], rules, meter_ids).report
 }
 
 test "feeders are ranked by their real, unexplained losses, and ties keep their order" {

@@ -1,30 +1,18 @@
 import ./balance { Rules }
-import ./collection { Collection }
 import ./config { Feeder }
-import ./day { Window }
 import ./gateway_call { Download }
-import ./helpers { download_of, gateway_named, sample_day }
+import ./helpers { documents_of, download_of, meters_in, row }
 
-// `meters` has the head and then the others, each as gateway/id.
+// `meters` has the head and then the others.
 fn feeder_of(name: config.Name, meters: Str) -> Feeder {
-  all = meters.words().map(word => {
-    (gateway, some(id)) = word.cut('/') else panic("that's a meter")
-    Meter { gateway, id }
-  })
-
+  all = meters_in(meters)
   Feeder { name, head: all[0], downstream: copy all[1..] }
 }
 
-fn row(id: Str, at: Int, wh: Str) -> Text { "{id},{sample_day().start_of(at)},{wh}" }
-fn file_of(rows: [Text]) -> Download { download_of([rows.join("\n")]) }
-
 // A gap as long as the day is filled.
 fn lines_for(feeders: [Feeder], north: Download, south: Download) -> List<Text> {
-  day = sample_day()
-  asked = [gateway_named("north"), gateway_named("south")]
-  collected = Collection.of(asked, [north, south], Window { day, margin: 96 })
   rules = Rules { max_gap: 96, loss_threshold_wh: 0 }
-  feeder_lines(report.write(feeders, collected, day, rules).report)
+  feeder_lines(documents_of(feeders, [north, south], rules).report)
 }
 
 test "the ranked feeders come first, then the unchecked, and then the rest" {
@@ -36,7 +24,7 @@ test "the ranked feeders come first, then the unchecked, and then the rest" {
     feeder_of("fir", "north/M2 north/M0"),
     feeder_of("box", "south/M1 south/M0"),
   ]
-  north = file_of([row("M0", 0, "0"), row("M1", 0, "9"), row("M2", 0, "10")])
+  north = download_of([row("M0", 0, "0"), row("M1", 0, "9"), row("M2", 0, "10")])
   expect lines_for(feeders, north, :unreachable("timed out")) == [
     "feeder fir: 10 Wh lost in 1 interval, 0 estimated, 95 incomplete",
     "feeder elm: 9 Wh lost in 1 interval, 0 estimated, 95 incomplete",
@@ -54,28 +42,29 @@ test "the first three silent meters are named, from the head on, and any more ar
     ("north/M0 south/M2 north/M2 south/M0 north/M1", "south/M2, north/M2, south/M0 and 1 more"),
     ("north/M2 north/M1 south/M1 south/M0 south/M2", "north/M2, north/M1, south/M1 and 2 more"),
   )
-  expect lines_for([feeder_of("oak", meters)], file_of([row("M0", 40, "1")]), file_of([]))
+  expect lines_for([feeder_of("oak", meters)], download_of([row("M0", 40, "1")]), download_of([]))
     == ["feeder oak: not checked, 0 estimated, 96 incomplete (silent: {note})"]
 }
 
 test "a meter isn't silent if its gateway is unreachable or unreadable" {
-  all_rejected = file_of([row("M0", 5, "0.5")])
+  all_rejected = download_of([row("M0", 5, "0.5")])
   south = each<Download>(:unreachable("timed out"), :file(copy "<html>".bytes), all_rejected)
-  expect lines_for([feeder_of("oak", "south/M0 north/M0")], file_of([]), south)
+  expect lines_for([feeder_of("oak", "south/M0 north/M0")], download_of([]), south)
     == ["feeder oak: not checked, 0 estimated, 96 incomplete (silent: north/M0)"]
 }
 
 test "only a real reading within the day keeps a meter from being silent" {
   oak = [feeder_of("oak", "north/M0 north/M1")]
-  around = file_of([row("M0", -1, "1"), row("M0", 96, "1"), row("M1", 0, "1"), row("M1", 95, "1")])
-  expect lines_for(oak, around, file_of([]))
+  around =
+    download_of([row("M0", -1, "1"), row("M0", 96, "1"), row("M1", 0, "1"), row("M1", 95, "1")])
+  expect lines_for(oak, around, download_of([]))
     == ["feeder oak: not checked, 96 estimated, 0 incomplete (silent: north/M0)"]
 
-  unusable = file_of([row("M0", 5, ""), row("M1", 5, "0.5"), row("M2", 5, "1")])
-  expect lines_for(oak, unusable, file_of([]))
+  unusable = download_of([row("M0", 5, ""), row("M1", 5, "0.5"), row("M2", 5, "1")])
+  expect lines_for(oak, unusable, download_of([]))
     == ["feeder oak: not checked, 0 estimated, 96 incomplete (silent: north/M0, north/M1)"]
 
-  apart = file_of([row("M0", 0, "1"), row("M1", 95, "1")])
-  expect lines_for(oak, apart, file_of([]))
+  apart = download_of([row("M0", 0, "1"), row("M1", 95, "1")])
+  expect lines_for(oak, apart, download_of([]))
     == ["feeder oak: not checked, 0 estimated, 96 incomplete"]
 }

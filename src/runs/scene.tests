@@ -2,6 +2,7 @@
 import server/scenarios {
   CommandResult, Peers, checkpoint, peer_address, read_file, run_command, write_file,
 }
+import ../helpers { meters_in }
 import ../main
 import ./fake_servers { Servers }
 
@@ -32,9 +33,8 @@ pub fn write_config(reports: Str, gateways: [(Str, Text)], feeders: [(Str, Str)]
 fn gateway_entry(name: Str, url: Str) -> Text { "\{\"name\": \"{name}\", \"url\": \"{url}\"\}" }
 
 fn feeder_entry(name: Str, meters: Str) -> Text {
-  entries = meters.words().map(meter => {
-    (gateway, some(id)) = meter.cut('/') else panic("that's a meter")
-    "\{\"gateway\": \"{gateway}\", \"id\": \"{id}\"\}"
+  entries = meters_in(meters).map(meter => {
+    "\{\"gateway\": \"{meter.gateway}\", \"id\": \"{meter.id}\"\}"
   })
 
   "\{\"name\": \"{name}\", \"head\": {entries[0]}, \"downstream\": [{entries[1..].join(", ")}]\}"
