@@ -5,7 +5,72 @@ minus the sum of the downstream meters. It allows for what each feeder is expect
 the feeders by what's left. Then it uploads a report and a CSV of the intervals. It flags a loss only
 where every reading is real.
 
-## Running it
+## Try it
+This example balances one day for two feeders, elm and oak. Each has a *head* meter, which measures
+what goes into it, and *downstream* meters, which measure what its customers use. The config is
+example/config.json:
+
+```json
+{
+  "report_url": "http://127.0.0.1:8470/balances",
+  "max_gap_intervals": 4,
+  "loss_threshold_wh": 50,
+  "gateways": [{"name": "north", "url": "http://127.0.0.1:8470/north"}],
+  "feeders": [
+    {
+      "name": "elm",
+      "head": {"gateway": "north", "id": "H1"},
+      "downstream": [{"gateway": "north", "id": "M1"}, {"gateway": "north", "id": "M2"}]
+    },
+    {
+      "name": "oak",
+      "head": {"gateway": "north", "id": "H2"},
+      "downstream": [{"gateway": "north", "id": "M3"}]
+    }
+  ]
+}
+```
+
+A small Python script stands in for the gateway and the reporting server, and stops once it has the
+upload. Run these commands from the top of the checkout:
+
+```sh
+stet build
+python3 example/stand_in.py &
+tmp/main example/config.json --date 2027-01-06
+```
+
+After a second, the program prints a summary:
+
+```text
+Uploaded the report for 2027-01-06.
+feeder elm: 300 Wh lost in 1 interval, 2 estimated, 0 incomplete
+feeder oak: 0 Wh lost in 0 intervals, 0 estimated, 0 incomplete
+```
+
+The stand-in saves the report and the CSV in tmp/example. This command picks out the CSV's header and
+the intervals that aren't ordinary:
+
+```sh
+grep -v no_loss tmp/example/intervals.csv | cut -d , -f 1-6
+```
+
+```text
+feeder,start,status,head_wh,downstream_wh,balance_wh
+elm,2027-01-06T03:00:00.000Z,estimated,1000,1010,-10
+elm,2027-01-06T03:15:00.000Z,estimated,1000,1020,-20
+elm,2027-01-06T18:00:00.000Z,loss,1300,1000,300
+```
+
+Meter M2 has no readings at 03:00 and 03:15. It read 400 Wh before that gap and 430 Wh after it, so
+the gap was filled with 410 and 420. Those two intervals are *estimated*, and can never be losses.
+At 18:00 every reading is real, and 300 Wh more went into elm than its meters recorded. That's above
+the config's threshold of 50, so it's a *loss*. A gap of over four intervals wouldn't have been
+filled, and its intervals would be *incomplete*.
+
+## Running it every night
+Write a config for your own gateways and feeders, make a release, and run that:
+
     stet release -o out/feeder-balance
     out/feeder-balance config.json                    # yesterday
     out/feeder-balance config.json --date 2027-01-06
@@ -13,25 +78,6 @@ where every reading is real.
 
 Keep the `stet-tls-…` file from `out/` beside the program. Without it a run exits with 101, even over
 http.
-
-```json
-{
-  "report_url": "http://127.0.0.1:8080/balances",
-  "time_zone": "Europe/Berlin",
-  "max_gap_intervals": 4,
-  "loss_threshold_wh": 50,
-  "gateways": [{"name": "north", "url": "http://127.0.0.1:8081", "seconds_between_requests": 10}],
-  "feeders": [
-    {
-      "name": "elm",
-      "head": {"gateway": "north", "id": "H1"},
-      "downstream": [{"gateway": "north", "id": "M1"}, {"gateway": "north", "id": "M2"}],
-      "line_loss_percent": 4.35,
-      "unmetered": [{"wh": 250, "from": "18:00", "to": "06:00"}, {"wh": 10}]
-    }
-  ]
-}
-```
 
 | Setting | Default | Meaning |
 |-|-|-|

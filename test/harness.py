@@ -1,4 +1,4 @@
-"""What the scripts share: a server to build on, a config writer and a way to run the program."""
+"""Shared by the scripts and the example: a server, a config writer and a runner."""
 import email
 import http.server
 import json
@@ -12,8 +12,11 @@ class Handler(http.server.BaseHTTPRequestHandler):
 
     def do_POST(self):
         body = self.rfile.read(int(self.headers["Content-Length"]))
-        self.server.uploads.append(parts_of(self.headers["Content-Type"], body))
+        self.keep(parts_of(self.headers["Content-Type"], body))
         self.reply(201)
+
+    def keep(self, upload):
+        self.server.uploads.append(upload)
 
     def reply(self, status, body=b"", headers=None):
         """`headers`, if it's given, takes the place of the body's length."""
