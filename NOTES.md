@@ -31,8 +31,6 @@ None.
 These are the ones that neither SPEC.md nor README.md gives.
 
 ### Gaps and balances
-- Every reading in a file counts as real, so a gateway that makes its own estimates has to leave
-  them out. A meter that reports hourly isn't noticed: each reading counts as one interval's.
 - A gap that crosses midnight is measured whole, but the report lists only the part inside the day.
   One with no reading on a side, as when the day isn't over, isn't filled.
 - A filled value is rounded to the nearest watt-hour, and a half upward.

@@ -189,7 +189,7 @@ test "a damaged row casts doubt on its own meter's reading in that interval" {
   expect file.of("a") == [] and file.first_rejection == Rejection { line: 2, problem: :bad_energy }
 }
 
-// ## A model, written from NOTES.md
+// ## A model, written from NOTES.md's rules on a gateway's file
 
 // With so few meters, times and values, rows often repeat or disagree.
 type Few = Int where 0 <= it <= 1
