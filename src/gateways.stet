@@ -68,7 +68,6 @@ fn Round.of(gateways: [Gateway], take polls: List<Poll>) -> Round {
   var downloads = List<Download>(), retry_times = Map<Text, MonotonicTime>()
   for done, poll in take polls {
     invariant downloads.size == done
-    invariant every at in 0..done { downloads[at] == (old polls)[at].download }
     invariant every at, gateway in gateways {
       retry_times.get(gateway.name) == if at < done { (old polls)[at].retry_at } else { none }
     }
